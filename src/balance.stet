@@ -1,0 +1,73 @@
+// The two-pan balance: what may go on it, and what it shows.
+import ./puzzle { Coin, Puzzle, Suspect, good_coin, max_coins }
+
+pub type Place = left | right | aside
+
+// Each coin has one place, so no coin can be weighed twice at once.
+pub data Weighing { places: [Place; max_coins + 1] = [:aside; max_coins + 1] }
+
+pub type Outcome = left_sinks | level | right_sinks
+
+// Returns the coins that are in `place`, with the good coin last.
+pub fn Weighing.coins_on(self, place: Place) -> List<Coin> {
+  var coins = List<Coin>()
+  for coin in 1..=max_coins {
+    if @places[coin] == place { coins.push(coin) }
+  }
+
+  if @places[good_coin] == place { coins.push(good_coin) }
+  coins
+}
+
+pub fn Weighing.count_on(self, place: Place) -> Size { @places.count(each => each == place) }
+
+// The rule for a weighing: the pans hold equally many coins, and the club has each of them.
+pub spec fn is_legal(weighing: Weighing, puzzle: Puzzle) -> Bool {
+  weighing.places.count_of(:left) == weighing.places.count_of(:right)
+    and weighing.places.has(:left)
+    and (puzzle.has_good_coin or weighing.places[good_coin] == :aside)
+    and every coin in puzzle.coins + 1..max_coins + 1 { weighing.places[coin] == :aside }
+}
+
+pub fn Weighing.suits(self, puzzle: Puzzle) -> Bool {
+  claim result == is_legal(self, puzzle)
+
+  @count_on(:left) == @count_on(:right)
+    and @count_on(:left) > 0
+    and (puzzle.has_good_coin or @places[good_coin] == :aside)
+    and @places[puzzle.coins + 1..].all(place => place == :aside)
+}
+
+// Returns what the balance shows if `culprit` is the truth, and the pans hold equally many coins.
+pub fn Weighing.outcome(self, culprit: Suspect) -> Outcome {
+  match (@places[culprit.coin], culprit.weight) {
+    (:left, :heavy) | (:right, :light) => :left_sinks
+    (:left, :light) | (:right, :heavy) => :right_sinks
+    (:aside, _) => :level
+  }
+}
+
+// Returns the suspects that would make the balance show `outcome`.
+pub fn Weighing.narrow(self, suspects: [Suspect], outcome: Outcome) -> List<Suspect> {
+  claim every suspect: Suspect {
+    result.has(suspect) == (suspects.has(suspect) and @outcome(suspect) == outcome)
+  }
+
+  suspects.filter(suspect => @outcome(suspect) == outcome)
+}
+
+// The weight on a pan, if a true coin weighs 10 g and the false one is off by `error` grams.
+spec fn grams_on(weighing: Weighing, pan: Place, culprit: Suspect, error: Int) -> Int {
+  excess = if culprit.weight == :heavy { error } else { -error }
+  10 * weighing.places.count_of(pan) + if weighing.places[culprit.coin] == pan { excess } else { 0 }
+}
+
+// On a legal weighing, `outcome` agrees with a real balance, where the heavier pan sinks.
+pub proof fn heavier_pan_sinks(weighing: Weighing, puzzle: Puzzle, culprit: Suspect, error: Int) {
+  require is_legal(weighing, puzzle), error > 0
+
+  spec left = grams_on(weighing, :left, culprit, error)
+  spec right = grams_on(weighing, :right, culprit, error)
+  claim (weighing.outcome(culprit) == :left_sinks) == (left > right)
+  claim (weighing.outcome(culprit) == :right_sinks) == (left < right)
+}

@@ -1,0 +1,21 @@
+// Helpers that the tests share. They work from the spec's words, and not from the code's rules.
+import ./balance { Outcome, Weighing }
+import ./puzzle { Coin, Suspect }
+
+pub fn weighing_of(left: [Coin], right: [Coin]) -> Weighing {
+  var weighing = Weighing {}
+  for coin in left { weighing.places[coin] = :left }
+  for coin in right { weighing.places[coin] = :right }
+  weighing
+}
+
+fn grams(pan: [Coin], culprit: Suspect) -> Int {
+  pan.sum(coin => if coin != culprit.coin { 10 } else if culprit.weight == :heavy { 11 } else { 9 })
+}
+
+// Weighs the pans by adding up their coins.
+pub fn weigh_in_grams(weighing: Weighing, culprit: Suspect) -> Outcome {
+  left = grams(weighing.coins_on(:left), culprit)
+  right = grams(weighing.coins_on(:right), culprit)
+  if left > right { :left_sinks } else if left < right { :right_sinks } else { :level }
+}

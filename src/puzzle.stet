@@ -1,0 +1,60 @@
+// The puzzle that the leader chooses, and the possibilities that it leaves open.
+
+pub const max_coins = 12
+
+pub type CoinCount = Int where 1 <= it <= max_coins
+
+// The coins under suspicion are numbered from 1, and the known good coin is 0.
+pub type Coin = Int where 0 <= it <= max_coins
+pub const good_coin: Coin = 0
+
+// What the club is told about the false coin.
+pub type Fault = heavy | light | unknown
+
+pub type Weight = heavy | light
+
+// One possibility, such as "coin 3 is the false one, and it's light".
+pub data Suspect { coin: Coin, weight: Weight }
+
+pub data Puzzle { coins: CoinCount, fault: Fault, has_good_coin: Bool = false }
+
+pub spec fn Puzzle.allows(self, suspect: Suspect) -> Bool {
+  1 <= suspect.coin <= @coins and match @fault {
+    :heavy => suspect.weight == :heavy
+    :light => suspect.weight == :light
+    :unknown => true
+  }
+}
+
+// Returns every possibility, in the order of the coins.
+pub fn Puzzle.suspects(self) -> List<Suspect> {
+  claim every suspect: Suspect { result.has(suspect) == @allows(suspect) }
+
+  var suspects = List<Suspect>()
+  for coin in 1..@coins + 1 {
+    invariant every suspect: Suspect {
+      suspects.has(suspect) == (@allows(suspect) and suspect.coin < coin)
+    }
+
+    if @fault != :light { suspects.push(Suspect { coin, weight: :heavy }) }
+    if @fault != :heavy { suspects.push(Suspect { coin, weight: :light }) }
+  }
+
+  suspects
+}
+
+// Returns the coins that may go on the balance, with the good coin last.
+pub fn Puzzle.coins_at_hand(self) -> List<Coin> {
+  var coins = List<Coin>()
+  for coin in 1..=@coins { coins.push(coin) }
+  if @has_good_coin { coins.push(good_coin) }
+  coins
+}
+
+expect Puzzle { coins: 12, fault: :unknown }.suspects().size == 24
+
+expect Puzzle { coins: 2, fault: :light, has_good_coin: true }.suspects()
+  == [Suspect { coin: 1, weight: :light }, Suspect { coin: 2, weight: :light }]
+
+expect Puzzle { coins: 2, fault: :light }.coins_at_hand() == [1, 2]
+expect Puzzle { coins: 2, fault: :light, has_good_coin: true }.coins_at_hand() == [1, 2, good_coin]
