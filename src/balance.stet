@@ -23,6 +23,8 @@ pub fn Weighing.count_on(self, place: Place) -> Size { @places.count(each => eac
 
 // The rule for a weighing: the pans hold equally many coins, and the club has each of them.
 pub spec fn is_legal(weighing: Weighing, puzzle: Puzzle) -> Bool {
+  opaque
+
   weighing.places.count_of(:left) == weighing.places.count_of(:right)
     and weighing.places.has(:left)
     and (puzzle.has_good_coin or weighing.places[good_coin] == :aside)

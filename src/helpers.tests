@@ -1,6 +1,6 @@
 // Helpers that the tests share. They work from the spec's words, and not from the code's rules.
 import ./balance { Outcome, Weighing }
-import ./puzzle { Coin, Suspect }
+import ./puzzle { Coin, Fault, Puzzle, Suspect }
 
 pub fn weighing_of(left: [Coin], right: [Coin]) -> Weighing {
   var weighing = Weighing {}
@@ -18,4 +18,16 @@ pub fn weigh_in_grams(weighing: Weighing, culprit: Suspect) -> Outcome {
   left = grams(weighing.coins_on(:left), culprit)
   right = grams(weighing.coins_on(:right), culprit)
   if left > right { :left_sinks } else if left < right { :right_sinks } else { :level }
+}
+
+// Returns all 72 puzzles that the leader can choose.
+pub fn every_puzzle() -> List<Puzzle> {
+  var puzzles = List<Puzzle>()
+  for coins in 1..=12 {
+    for fault in Fault.all {
+      for has_good_coin in [false, true] { puzzles.push(Puzzle { coins, fault, has_good_coin }) }
+    }
+  }
+
+  puzzles
 }
