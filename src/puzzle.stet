@@ -29,12 +29,15 @@ pub spec fn Puzzle.allows(self, suspect: Suspect) -> Bool {
 // Returns every possibility, in the order of the coins.
 pub fn Puzzle.suspects(self) -> List<Suspect> {
   claim every suspect: Suspect { result.has(suspect) == @allows(suspect) }
+  claim every suspect: Suspect { result.count_of(suspect) <= 1 }
 
   var suspects = List<Suspect>()
   for coin in 1..@coins + 1 {
     invariant every suspect: Suspect {
       suspects.has(suspect) == (@allows(suspect) and suspect.coin < coin)
     }
+
+    invariant every suspect: Suspect { suspects.count_of(suspect) <= 1 }
 
     if @fault != :light { suspects.push(Suspect { coin, weight: :heavy }) }
     if @fault != :heavy { suspects.push(Suspect { coin, weight: :light }) }

@@ -1,0 +1,64 @@
+// A riddle is a puzzle, the weighings that it allows, and a plan that answers it.
+import ./plan { Plan, longest_path, names, solves }
+import ./puzzle { Puzzle, Suspect }
+import ./search { has_too_few_outcomes, shortest_plan }
+
+part proofs/riddle
+
+pub type WeighingCount = Int where it >= 0
+
+// Only this module can make a Riddle, so nothing unsolvable can be drawn.
+pub type Riddle {
+  pub readonly puzzle: Puzzle,
+  pub readonly allowed: WeighingCount,
+  pub readonly plan: Plan,
+  pub readonly seed: Int,
+}
+  claim solves(@plan, @puzzle)
+  claim longest_path(@plan) <= @allowed
+
+pub type Refusal =
+  | too_few_outcomes(allowed: WeighingCount, possibilities: Size, needed: Int)
+  | no_even_split(allowed: WeighingCount, possibilities: Size, needed: Int)
+  | nothing_to_compare
+
+// With no `limit`, the riddle allows the fewest weighings that are enough.
+pub fn Riddle.new(puzzle: Puzzle, limit: WeighingCount?, seed: Int) -> Riddle {
+  claim if succeeds { result.puzzle == puzzle }
+  claim if succeeds and limit is some(most) { result.allowed == most }
+
+  plan = shortest_plan(puzzle, seed) else fail Refusal.nothing_to_compare
+  needed = plan.depth()
+  allowed = limit else needed
+  if allowed < needed {
+    possibilities = puzzle.suspects().size
+    if has_too_few_outcomes(allowed, possibilities) {
+      fail Refusal.too_few_outcomes(allowed, possibilities, needed)
+    }
+
+    fail Refusal.no_even_split(allowed, possibilities, needed)
+  }
+
+  Riddle { puzzle, allowed, plan, seed }
+}
+
+pub fn Refusal.explanation(self) -> Text {
+  match self {
+    :too_few_outcomes(allowed, possibilities, needed) => {
+      reason = "that gives at most {3.pow(allowed).with_noun("outcome", "outcomes")} for {possibilities} possibilities"
+      not_enough(allowed, reason, needed)
+    }
+    :no_even_split(allowed, possibilities, needed) => {
+      not_enough(
+        allowed,
+        "no first weighing splits the {possibilities} possibilities evenly enough",
+        needed,
+      )
+    }
+    :nothing_to_compare => "no number of weighings can be enough: with fewer than 3 coins, telling heavy from light takes a known good coin."
+  }
+}
+
+fn not_enough(allowed: Int, reason: Str, needed: Int) -> Text {
+  "{allowed.with_noun("weighing", "weighings")} can't be enough: {reason}. It takes {needed}."
+}
