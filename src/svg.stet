@@ -44,8 +44,10 @@ pub fn text(words: Str, at: Point, style: Style) -> Html {
 
 // Writes as many lines as it takes to stay within `width`.
 pub fn paragraph(words: Str, at: Point, width: Int, style: Style) -> Html {
-  // SVG can't wrap text. Our sentences average just under half the font's size for each letter.
-  letters_per_line = width * 2 / style.size
+  // SVG can't wrap text. In our sentences, a letter averages a little less than this percentage of
+  // the font's size.
+  letter_percent = if style.is_bold { 51 } else { 46 }
+  letters_per_line = width * 100 / (style.size * letter_percent)
   var lines = List<Html>()
   for index, line in wrap(words, letters_per_line) {
     lines.push(text(line, Point { x: 0, y: index * style.size * 4 / 3 }, style))
