@@ -8,6 +8,7 @@ import ./cards
 import ./folder { Picture }
 import ./puzzle { CoinCount, Fault, Puzzle }
 import ./riddle { Refusal, Riddle, WeighingCount }
+import ./tree
 import ./wording
 
 // A seed that the program picks is short enough to copy from a card.
@@ -39,7 +40,10 @@ fn run(options: Options) {
 }
 
 fn pictures(riddle: Riddle) -> List<Picture> {
-  [Picture { name: "plan.svg", svg: cards.plan_card(riddle) }]
+  [
+    Picture { name: "plan.svg", svg: cards.plan_card(riddle) },
+    Picture { name: "plan-answer.svg", svg: tree.picture(riddle) },
+  ]
 }
 
 fn summary(riddle: Riddle, folder_name: Str) -> Text {
@@ -49,6 +53,7 @@ fn summary(riddle: Riddle, folder_name: Str) -> Text {
 
     Saved in {folder_name}, with seed {riddle.seed}:
       plan.svg           the card that asks for a plan
+      plan-answer.svg    its answer, as a tree of weighings
 
     """
 }

@@ -9,7 +9,7 @@ fn refused(reason: Str) -> CommandResult {
   CommandResult { exit_code: 1, stderr: "false-coin: {reason}\n" }
 }
 
-test "the riddle is printed, and its card is saved" with scenarios {
+test "the riddle is printed, and its card and tree are saved" with scenarios {
   with_tool(() => {
     expect run_command("-o club --coins 9 --fault light --good-coin --seed 7") == CommandResult {
       stdout: """
@@ -18,11 +18,13 @@ test "the riddle is printed, and its card is saved" with scenarios {
 
         Saved in club, with seed 7:
           plan.svg           the card that asks for a plan
+          plan-answer.svg    its answer, as a tree of weighings
 
         """,
     }
 
     expect saved("plan.svg").count("class=\"coin\"") == 10
+    expect saved("plan-answer.svg").count(" is light<") == 9
   })
 }
 
