@@ -1,7 +1,9 @@
 // The cards that the leader hands out. They have the shape of an A5 sheet on its side.
 import markup
-import ./balance { Weighing }
+import ./balance { Outcome, Weighing }
+import ./detective { Case }
 import ./drawing
+import ./puzzle { Suspect }
 import ./riddle { Riddle }
 import ./svg { Point, Style }
 import ./wording
@@ -13,21 +15,106 @@ const text_width = width - 2 * margin
 const middle = width / 2
 
 const question_color = "#1f5560"
+const answer_color = "#8a3b2a"
+
+// A case's weighings stand side by side. Three are enough for a dozen coins, and that many fit.
+const slot_width = 256
 
 pub fn plan_card(riddle: Riddle) -> Text {
   card(riddle, "Make a plan", question_color, [
     drawing.coin_row(riddle.puzzle.coins_at_hand(), Point { x: middle, y: 204 }, none, scale: 1.6),
     drawing.scales(Weighing {}, :level, Point { x: middle, y: 366 }, none, scale: 1.9),
-    question(wording.plan_question(riddle), y: 424),
-    svg.paragraph(wording.plan_rules, Point { x: margin, y: 492 }, text_width, Style {
-      size: 16,
-      color: svg.faint,
-    }),
+    headline(wording.plan_question(riddle), y: 424),
+    remark(wording.plan_rules, y: 492),
   ])
 }
 
-fn question(words: Str, y: Int) -> Html {
+pub fn case_card(riddle: Riddle, case: Case, number: Int) -> Text {
+  var slots = case.clues.map(
+    clue => slot(clue.weighing, clue.outcome, none, wording.outcome(clue.outcome), [])
+  )
+  if case.task is :choose_last_weighing(_) {
+    slots.push(slot(Weighing {}, :level, none, "your choice", []))
+  }
+
+  card(riddle, "Case {number}: {wording.case_title(case.task)}", question_color, [
+    side_by_side(slots),
+    headline(wording.case_question(case), y: 396),
+    remark(wording.case_hint(case.task), y: 470),
+    drawing.coin_row(case.puzzle.coins_at_hand(), Point { x: middle, y: 516 }, none, scale: 1.5),
+  ])
+}
+
+// Shows the same weighings again, with the suspects that each one leaves.
+pub fn answer_card(riddle: Riddle, case: Case, number: Int) -> Text {
+  var slots = List<Html>()
+  for index, clue in case.clues {
+    before = case.suspects_after(index)
+    notes = wording.suspect_lines(case.suspects_after(index + 1))
+    slots.push(slot(clue.weighing, clue.outcome, before, wording.outcome(clue.outcome), notes))
+  }
+
+  remaining = case.suspects_after(case.clues.size)
+  if case.task is :choose_last_weighing(last) {
+    slots.push(slot(last, :level, remaining, "one way to finish", []))
+  }
+
+  card(riddle, "Answer to case {number}", answer_color, [
+    side_by_side(slots),
+    headline(wording.case_answer(case.task), y: 414),
+    remark(wording.case_reason(case), y: 444),
+    drawing.coin_row(
+      case.puzzle.coins_at_hand(),
+      Point { x: middle, y: 516 },
+      remaining,
+      scale: 1.5,
+    ),
+  ])
+}
+
+// Draws a balance that stands on the origin, with its caption and notes below.
+fn slot(
+  weighing: Weighing,
+  tilt: Outcome,
+  suspects: [Suspect]?,
+  caption: Str,
+  notes: [Text],
+) -> Html {
+  var parts: List<Html> = [
+    drawing.scales(weighing, tilt, Point { x: 0, y: 0 }, suspects),
+    svg.text(caption, Point { x: 0, y: 22 }, Style { size: 16, is_bold: true, anchor: :middle }),
+  ]
+
+  for index, note in notes {
+    parts.push(
+      svg.text(note, Point { x: 0, y: 41 + 17 * index }, Style { size: 14, anchor: :middle })
+    )
+  }
+
+  Html.join(parts)
+}
+
+fn side_by_side(slots: [Html]) -> Html {
+  var parts = List<Html>()
+  for index, picture in slots {
+    x = middle + (2 * index + 1 - slots.size) * slot_width / 2
+    heading = svg.text(
+      "Weighing {index + 1}",
+      Point { x: 0, y: -133 },
+      Style { size: 15, color: svg.faint, anchor: :middle },
+    )
+    parts.push(svg.group("slot", Point { x, y: 314 }, [heading, picture]))
+  }
+
+  Html.join(parts)
+}
+
+fn headline(words: Str, y: Int) -> Html {
   svg.paragraph(words, Point { x: margin, y }, text_width, Style { size: 21, is_bold: true })
+}
+
+fn remark(words: Str, y: Int) -> Html {
+  svg.paragraph(words, Point { x: margin, y }, text_width, Style { size: 16, color: svg.faint })
 }
 
 // Every card states the whole puzzle, so that it can be handed out alone.

@@ -63,7 +63,7 @@ table left_drop(outcome: Outcome) -> Int {
   :right_sinks => -14
 }
 
-// Draws the balance standing on `foot`. At scale 1 it's 224 wide and at most 118 high.
+// Draws the balance standing on `foot`. At scale 1 it's 224 wide and at most 123 high.
 pub fn scales(
   weighing: Weighing,
   tilt: Outcome,
@@ -90,8 +90,8 @@ pub fn scales(
 // Draws a pan on a post above the beam's end, so that no chain hides a coin's number.
 fn pan(coins: [Coin], beam_end: Point, suspects: [Suspect]?) -> Html {
   dish: Html = """
-    <path d="M0 0 V-10" stroke="{wood}" stroke-width="4" stroke-linecap="round"/>
-    <path d="M-50 -16 H50 Q46 -8 30 -8 H-30 Q-46 -8 -50 -16 Z" fill="{wood}"/>
+    <path d="M0 0 V-15" stroke="{wood}" stroke-width="4" stroke-linecap="round"/>
+    <path d="M-50 -22 H50 Q46 -14 30 -14 H-30 Q-46 -14 -50 -22 Z" fill="{wood}"/>
 
     """
 
@@ -104,7 +104,7 @@ fn pan(coins: [Coin], beam_end: Point, suspects: [Suspect]?) -> Html {
 fn pile(count: Size) -> List<Point> {
   upper = if count > coins_per_layer { count / 2 } else { 0 }
   lower = count - upper
-  floor = -17 - coin_radius
+  floor = -23 - coin_radius
   rise = if upper == lower { 29 } else { 25 }  // A shorter layer nests between the coins below.
   layer(upper, floor - rise) + layer(lower, floor)
 }

@@ -5,6 +5,8 @@ import cli
 import io
 import system
 import ./cards
+import ./deal { CaseCount, choose_cases }
+import ./detective { Case }
 import ./folder { Picture }
 import ./puzzle { CoinCount, Fault, Puzzle }
 import ./riddle { Refusal, Riddle, WeighingCount }
@@ -21,6 +23,7 @@ data Options {
   fault: Fault = :unknown,    // what the club is told about the false coin
   good_coin: Bool,            // allow one more coin, which is known to be good
   weighings: WeighingCount?,  // how many weighings to allow (default: the fewest that are enough)
+  cases: CaseCount = 6,       // how many detective cards to make
   seed: Int?,                 // repeat the riddle that has this seed on its cards
 }
 
@@ -35,27 +38,54 @@ Options is cli.Cli {
 fn run(options: Options) {
   puzzle = Puzzle { coins: options.coins, fault: options.fault, has_good_coin: options.good_coin }
   riddle = Riddle(puzzle, options.weighings, options.seed else Random.below(fresh_seeds))
-  folder.save(options.out.path(), pictures(riddle))
-  io.write_stdout(summary(riddle, options.out.text()))
+  cases = choose_cases(riddle, options.cases)
+  folder.save(options.out.path(), pictures(riddle, cases))
+  io.write_stdout(summary(riddle, cases, options))
 }
 
-fn pictures(riddle: Riddle) -> List<Picture> {
-  [
+fn pictures(riddle: Riddle, cases: [Case]) -> List<Picture> {
+  var made: List<Picture> = [
     Picture { name: "plan.svg", svg: cards.plan_card(riddle) },
     Picture { name: "plan-answer.svg", svg: tree.picture(riddle) },
   ]
+
+  for index, case in cases {
+    number = index + 1
+    made.push(Picture {
+      name: "case-{number.zero_pad(2)}.svg",
+      svg: cards.case_card(riddle, case, number),
+    })
+
+    made.push(Picture {
+      name: "case-{number.zero_pad(2)}-answer.svg",
+      svg: cards.answer_card(riddle, case, number),
+    })
+  }
+
+  made
 }
 
-fn summary(riddle: Riddle, folder_name: Str) -> Text {
-  """
+// The summary holds no answers, so that the club can watch the leader run the command.
+fn summary(riddle: Riddle, cases: [Case], options: Options) -> Text {
+  var text = """
     {wording.setting(riddle.puzzle)}
     {wording.plan_question(riddle)}
 
-    Saved in {folder_name}, with seed {riddle.seed}:
-      plan.svg           the card that asks for a plan
-      plan-answer.svg    its answer, as a tree of weighings
+    Saved in {options.out.text()}, with seed {riddle.seed}:
+      plan.svg     Make a plan
 
     """
+
+  for index, case in cases {
+    text.add("  case-{(index + 1).zero_pad(2)}.svg  {wording.case_title(case.task)}\n")
+  }
+
+  text.add("Each card's answer is beside it, in NAME-answer.svg.\n")
+  if cases.size < options.cases {
+    text.add("The plan ran out of detective cases after {cases.size}.\n")
+  }
+
+  text
 }
 
 fn main() -> u8 {

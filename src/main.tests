@@ -9,22 +9,36 @@ fn refused(reason: Str) -> CommandResult {
   CommandResult { exit_code: 1, stderr: "false-coin: {reason}\n" }
 }
 
-test "the riddle is printed, and its card and tree are saved" with scenarios {
+test "the riddle is printed, and its cards and answers are saved" with scenarios {
   with_tool(() => {
-    expect run_command("-o club --coins 9 --fault light --good-coin --seed 7") == CommandResult {
-      stdout: """
-        These 9 coins look alike, but exactly one is false. It is a little lighter than a true coin. You also have coin G, which is known to be good.
-        Make a plan that always finds the false coin in at most 2 weighings.
+    expect run_command("-o club --coins 9 --fault light --good-coin --cases 3 --seed 7")
+      == CommandResult {
+        stdout: """
+          These 9 coins look alike, but exactly one is false. It is a little lighter than a true coin. You also have coin G, which is known to be good.
+          Make a plan that always finds the false coin in at most 2 weighings.
 
-        Saved in club, with seed 7:
-          plan.svg           the card that asks for a plan
-          plan-answer.svg    its answer, as a tree of weighings
+          Saved in club, with seed 7:
+            plan.svg     Make a plan
+            case-01.svg  Round up the suspects
+            case-02.svg  Name the coin
+            case-03.svg  Finish the job
+          Each card's answer is beside it, in NAME-answer.svg.
 
-        """,
-    }
+          """,
+      }
 
     expect saved("plan.svg").count("class=\"coin\"") == 10
     expect saved("plan-answer.svg").count(" is light<") == 9
+    expect saved("case-02.svg").contains(">Which coin is false?<")
+    expect saved("case-02-answer.svg").contains(" is light.<")
+  })
+}
+
+test "a small plan says that it ran out of cases" with scenarios {
+  with_tool(() => {
+    expect run_command("-o club -c 3 -f heavy").stdout
+      .ends_with("ran out of detective cases after 3.\n")
+    expect read_file("club/case-04.svg") is none
   })
 }
 
@@ -48,7 +62,8 @@ test "a good coin makes two weighings enough for four coins" with scenarios {
 }
 
 test "a wrong command line exits with 2" with scenarios {
-  arguments = each("", "-o club -c 0", "-o club -c 13", "-o club -w -1", "-o club -f odd")
+  arguments =
+    each("", "-o club -c 0", "-o club -c 13", "-o club -w -1", "-o club -f odd", "-o club -n -1")
   with_tool(() => {
     result = run_command(arguments)
     expect result.exit_code == 2 and result.stdout == ""

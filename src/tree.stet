@@ -14,8 +14,8 @@ const header_height = 168
 const least_width = 840  // This leaves room for the header of a small tree.
 
 // A weighing's box is a little shorter than the three leaves that may follow it.
-const leaf_height = 56
-const box_height = 156
+const leaf_height = 58
+const box_height = 162
 const box_width = 216
 const leaf_width = 160
 const branch_length = 128
@@ -130,14 +130,14 @@ fn box(weighing: Weighing, suspects: [Suspect], number: Int, corner: Point) -> H
       Point { x: box_width - 10, y: 19 },
       Style { size: 12, color: svg.faint, anchor: :end },
     ),
-    drawing.scales(weighing, :level, Point { x: box_width / 2, y: 117 }, suspects, scale: 0.88),
+    drawing.scales(weighing, :level, Point { x: box_width / 2, y: 123 }, suspects, scale: 0.88),
   ]
 
   for index, line in wording.suspect_lines(suspects) {
     parts.push(
       svg.text(
         line,
-        Point { x: box_width / 2, y: 133 + 15 * index },
+        Point { x: box_width / 2, y: 139 + 15 * index },
         Style { size: 12, anchor: :middle },
       )
     )

@@ -1,5 +1,7 @@
 // The sentences that the club reads.
-import ./balance { Outcome }
+import ./balance { Outcome, Place, Weighing }
+import ./detective { Case, Task }
+import ./drawing { coin_label }
 import ./puzzle { Coin, Puzzle, Suspect, Weight }
 import ./riddle { Riddle }
 import ./search { Standing }
@@ -33,6 +35,61 @@ pub fn plan_question(riddle: Riddle) -> Text {
 
 pub const plan_rules = "Put the same number of coins on each pan. You may choose each weighing after seeing the last one, so say what you would do if the left pan sinks, if the pans stay level, and if the right pan sinks."
 
+pub table case_title(task: Task) -> Str {
+  :list_suspects(_)        => "Round up the suspects"
+  :name_coin(_)            => "Name the coin"
+  :choose_last_weighing(_) => "Finish the job"
+}
+
+pub fn case_question(case: Case) -> Text {
+  is_unknown = case.puzzle.fault == :unknown
+  match case.task {
+    :list_suspects(_) if is_unknown => "Which coins could still be false? For each one, say whether it could be heavy, light or either."
+    :list_suspects(_) => "Which coins could still be false?"
+    :name_coin(_) if is_unknown => "Which coin is false, and is it heavy or light?"
+    :name_coin(_) => "Which coin is false?"
+    :choose_last_weighing(_) => "Choose one more weighing that finds the false coin{and_its_weight(case.puzzle)} whatever the balance shows."
+  }
+}
+
+pub table case_hint(task: Task) -> Str {
+  :list_suspects(_) or :name_coin(_) => "Cross out the coins that you can clear."
+  :choose_last_weighing(_)           => "Cross out the coins that you can clear. Then put the same number of coins on each pan."
+}
+
+pub fn case_answer(task: Task) -> Text {
+  match task {
+    :list_suspects(suspects) => {
+      sentences = by_weight(suspects).map(((weight, coins)) => {
+        "{if coins.size == 1 { "Coin" } else { "Coins" }} {coin_list(coins)} may be {weight.name}."
+      })
+
+      sentences.join(" ")
+    }
+    :name_coin(culprit) => "{verdict(culprit)}."
+    :choose_last_weighing(last) => "Weigh {pan_list(last, :left)} against {pan_list(last, :right)}."
+  }
+}
+
+pub fn case_reason(case: Case) -> Text {
+  match case.task {
+    :list_suspects(suspects) => "That leaves {suspects.size} of the {possibilities(case.puzzle.suspects().size)}. The grey coins are cleared."
+    :name_coin(_) => "No other possibility fits what the balance showed."
+    :choose_last_weighing(last) => {
+      suspects =
+        case.suspects_after(case.clues.size).sorted_by(suspect => Int(last.outcome(suspect)))
+      endings = suspects.map(
+        suspect => "If the {outcome(last.outcome(suspect))}, coin {suspect.coin} is {suspect.weight.name}."
+      )
+      "{endings.join(" ")} Any other weighing that tells these apart is right too."
+    }
+  }
+}
+
+fn pan_list(weighing: Weighing, pan: Place) -> Text {
+  weighing.coins_on(pan).map(coin => coin_label(coin)).join(", ")
+}
+
 fn and_its_weight(puzzle: Puzzle) -> Str {
   if puzzle.fault == :unknown { ", and tells whether it is heavy or light," } else { "" }
 }
@@ -58,13 +115,17 @@ pub table standing(known: Standing) -> Str {
 
 // Lists the suspects, with a line for the heavy ones and a line for the light ones.
 pub fn suspect_lines(suspects: [Suspect]) -> List<Text> {
-  var lines = List<Text>()
+  by_weight(suspects).map(((weight, coins)) => "may be {weight.name}: {coin_list(coins)}")
+}
+
+fn by_weight(suspects: [Suspect]) -> List<(Weight, List<Coin>)> {
+  var groups = List<(Weight, List<Coin>)>()
   for weight in Weight.all {
     coins = suspects.filter(suspect => suspect.weight == weight).map(suspect => suspect.coin)
-    if not coins.is_empty() { lines.push("may be {weight.name}: {coin_list(coins)}") }
+    if not coins.is_empty() { groups.push((weight, coins)) }
   }
 
-  lines
+  groups
 }
 
 // Shortens a run of three or more coins, as in "1, 2, 5–8".
