@@ -32,10 +32,16 @@ Options is cli.Cli {
   coins as "-c --coins N",
   fault as "-f --fault",
   good_coin as "-g --good-coin",
-  weighings as "-w --weighings N"
+  weighings as "-w --weighings N",
+  cases as "-n --cases N"
 }
 
 fn run(options: Options) {
+  // A refusal saves nothing, removes nothing and prints no riddle.
+  claim before folder.save(_, _) { Riddle.new returned _ }
+  claim before io.write_stdout(_) { folder.save returned _ }
+  claim never uses files except [folder.save]
+
   puzzle = Puzzle { coins: options.coins, fault: options.fault, has_good_coin: options.good_coin }
   riddle = Riddle(puzzle, options.weighings, options.seed else Random.below(fresh_seeds))
   cases = choose_cases(riddle, options.cases)
@@ -45,19 +51,19 @@ fn run(options: Options) {
 
 fn pictures(riddle: Riddle, cases: [Case]) -> List<Picture> {
   var made: List<Picture> = [
-    Picture { name: "plan.svg", svg: cards.plan_card(riddle) },
-    Picture { name: "plan-answer.svg", svg: tree.picture(riddle) },
+    Picture { name: folder.plan_name, svg: cards.plan_card(riddle) },
+    Picture { name: folder.plan_answer_name, svg: tree.picture(riddle) },
   ]
 
   for index, case in cases {
     number = index + 1
     made.push(Picture {
-      name: "case-{number.zero_pad(2)}.svg",
+      name: folder.case_name(number),
       svg: cards.case_card(riddle, case, number),
     })
 
     made.push(Picture {
-      name: "case-{number.zero_pad(2)}-answer.svg",
+      name: folder.case_answer_name(number),
       svg: cards.answer_card(riddle, case, number),
     })
   }
@@ -72,12 +78,12 @@ fn summary(riddle: Riddle, cases: [Case], options: Options) -> Text {
     {wording.plan_question(riddle)}
 
     Saved in {options.out.text()}, with seed {riddle.seed}:
-      plan.svg     Make a plan
+      {folder.plan_name}     Make a plan
 
     """
 
   for index, case in cases {
-    text.add("  case-{(index + 1).zero_pad(2)}.svg  {wording.case_title(case.task)}\n")
+    text.add("  {folder.case_name(index + 1)}  {wording.case_title(case.task)}\n")
   }
 
   text.add("Each card's answer is beside it, in NAME-answer.svg.\n")

@@ -1,5 +1,5 @@
 // These tests run the real main on a simulated machine.
-import server/scenarios { CommandResult, read_file, run_command, write_file }
+import server/scenarios { CommandResult, check_concurrent, read_file, run_command, write_file }
 
 fn with_tool(scene: fn()) { scenarios.run(main, autostart: false, scene) }
 
@@ -62,11 +62,18 @@ test "a good coin makes two weighings enough for four coins" with scenarios {
 }
 
 test "a wrong command line exits with 2" with scenarios {
-  arguments =
-    each("", "-o club -c 0", "-o club -c 13", "-o club -w -1", "-o club -f odd", "-o club -n -1")
+  (arguments, message) = each(
+    ("", "--out is needed"),
+    ("-o club -c 0", "--coins must be 1 to 12"),
+    ("-o club -c 13", "--coins must be 1 to 12"),
+    ("-o club -w -1", "--weighings must be at least 0"),
+    ("-o club -n -1", "--cases must be at least 0"),
+    ("-o club -f odd", "--fault has to be one of heavy, light, unknown"),
+  )
+
   with_tool(() => {
-    result = run_command(arguments)
-    expect result.exit_code == 2 and result.stdout == ""
+    expect run_command(arguments)
+      == CommandResult { exit_code: 2, stderr: "false-coin: {message} (see --help)\n" }
   })
 }
 
@@ -76,4 +83,28 @@ test "a folder that can't be made exits with 3" with scenarios {
     result = run_command("-o club")
     expect result.exit_code == 3 and result.stdout == "" and result.stderr.contains("club")
   })
+}
+
+test "a new riddle replaces the old one's cards, and nothing else" with scenarios {
+  with_tool(() => {
+    expect run_command("-o club --seed 1").exit_code == 0
+    write_file("club/case-notes.svg", "mine")
+    expect run_command("-o club --seed 2 --cases 1").exit_code == 0
+    expect saved("case-01.svg").contains(">Seed 2<")
+    expect read_file("club/case-02.svg") is none and read_file("club/case-06-answer.svg") is none
+    expect saved("case-notes.svg") == "mine"
+  })
+}
+
+test "a refusal leaves the old riddle in place" with scenarios {
+  with_tool(() => {
+    expect run_command("-o club --seed 1").exit_code == 0
+    before = saved("plan.svg")
+    expect run_command("-o club -w 1").exit_code == 1
+    expect saved("plan.svg") == before
+  })
+}
+
+test "two runs at once don't mix their cards" with scenarios {
+  with_tool(() => check_concurrent("-o club -c 3 -n 1 --seed 1", "-o club -c 4 -n 0 --seed 2"))
 }
