@@ -13,3 +13,17 @@
 4. If the allowed weighings can't be enough, I'm told so and get no riddle. If they can, I get one.
 5. A detective question can be answered from its card alone, and its printed answer is right.
 6. The pictures show what really happens: the right coins on each pan, and the heavier pan down.
+
+## Other rules
+- Exactly one coin is false. "No coin is false" is never a possibility.
+- The good coin is an extra one, and isn't counted in `--coins`. A plan may leave it unused.
+- If more weighings are allowed than are needed, the card gives the allowed number, and the tree
+  is still a shortest plan.
+- The tree shows all three outcomes of each weighing, and marks those that cannot happen.
+- One coin whose fault is known is accepted. Its plan has no weighings, and it has no cases.
+- A refusal says why, and how many weighings it would take. It leaves the folder as it was.
+- The cases mix the three kinds evenly while they last, and are numbered easiest first.
+- No question card pictures the weighing that another card asks for after the same clues.
+- If the plan has fewer cases than were asked for, the command saves those it has and says so.
+- Question cards and the printed summary hold no answers.
+- A run that's cut short may leave some pictures missing, but never pictures of two riddles.
