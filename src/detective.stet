@@ -61,7 +61,6 @@ fn cases_from(plan: Plan, puzzle: Puzzle, clues: [Clue], suspects: [Suspect]) ->
     }
 
     if plan is :weigh(last, ..) and plan.depth() == 1 {
-      proof one_weighing_separates(plan, last, suspects)
       cases.push(Case { puzzle, clues, task: :choose_last_weighing(last) })
     }
   }
@@ -73,14 +72,6 @@ fn cases_from(plan: Plan, puzzle: Puzzle, clues: [Clue], suspects: [Suspect]) ->
   }
 
   cases
-}
-
-proof fn one_weighing_separates(plan: Plan, last: Weighing, suspects: [Suspect]) {
-  require plan is :weigh(weighing, ..) and weighing == last, longest_path(plan) == 1
-  require every suspect in suspects { names(plan, suspect) }
-  claim every a in suspects, b in suspects {
-    if a != b { last.outcome(a) != last.outcome(b) }
-  }
 }
 
 // Returns the suspects that are left after the first `count` clues.

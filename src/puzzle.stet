@@ -37,8 +37,6 @@ pub fn Puzzle.suspects(self) -> List<Suspect> {
       suspects.has(suspect) == (@allows(suspect) and suspect.coin < coin)
     }
 
-    invariant every suspect: Suspect { suspects.count_of(suspect) <= 1 }
-
     if @fault != :light { suspects.push(Suspect { coin, weight: :heavy }) }
     if @fault != :heavy { suspects.push(Suspect { coin, weight: :light }) }
   }

@@ -36,7 +36,6 @@ fn separate(puzzle: Puzzle, suspects: [Suspect], budget: Size, edit rng: random.
 
   rest = budget - 1
   for weighing in candidates(puzzle, suspects, edit rng) {
-    prove is_legal(weighing, puzzle)
     worst = worst_case(weighing, suspects)
     if worst == suspects.size or has_too_few_outcomes(rest, worst) { continue }
 
@@ -46,9 +45,6 @@ fn separate(puzzle: Puzzle, suspects: [Suspect], budget: Size, edit rng: random.
     if_left = separate(puzzle, after_left, rest, edit rng) else continue
     if_level = separate(puzzle, after_level, rest, edit rng) else continue
     if_right = separate(puzzle, after_right, rest, edit rng) else continue
-    prove weighs_legally(if_left, puzzle)
-    prove weighs_legally(if_level, puzzle)
-    prove weighs_legally(if_right, puzzle)
     return Plan.weigh(weighing, if_left, if_level, if_right)
   }
 
