@@ -27,6 +27,11 @@ pub fn Riddle.new(puzzle: Puzzle, limit: WeighingCount?, seed: Int) -> Riddle {
   claim if succeeds { result.puzzle == puzzle }
   claim if succeeds and limit is some(most) { result.allowed == most }
 
+  // These are the terms on which `counting_refuses_rightly` rules out every plan.
+  claim if fails :too_few_outcomes(counted, _, _) {
+    limit == counted and has_too_few_outcomes(counted, puzzle.suspects().size)
+  }
+
   plan = shortest_plan(puzzle, seed) else fail Refusal.nothing_to_compare
   needed = plan.depth()
   allowed = limit else needed
