@@ -1,33 +1,18 @@
 #!/usr/bin/env python3
 """Runs the built program on all 72 puzzles, and checks the saved pictures as a club member would.
 
-It goes only by what's drawn: the coins on each pan, which pan is lower, and the words.
+It goes only by what's drawn: the coins on each pan, which pan is lower, where the lines lead, and
+the words.
 """
 import os
 import re
 import subprocess
-import xml.etree.ElementTree as ElementTree
-from itertools import product
+from itertools import combinations, product
 from pathlib import Path
 
-SVG = "{http://www.w3.org/2000/svg}"
+from page import SVG, Area, area, children, corners, descendants, lines, load, position, shapes
+
 LEFT, LEVEL, RIGHT = "left pan sinks", "pans are level", "right pan sinks"
-
-
-def children(parent, role):
-    return [group for group in parent if group.get("class") == role]
-
-
-def descendants(parent, role):
-    return [group for group in parent.iter() if group.get("class") == role]
-
-
-def lines(parent):
-    return [text.text for text in parent.iter(SVG + "text")]
-
-
-def position(group):
-    return tuple(map(int, re.match(r"translate\((\S+) (\S+)\)", group.get("transform")).groups()))
 
 
 def read_balance(parent, at_hand):
@@ -38,7 +23,16 @@ def read_balance(parent, at_hand):
     weighed = pans[0] + pans[1]
     assert len(pans[0]) == len(pans[1]), pans
     assert len(set(weighed)) == len(weighed) and set(weighed) <= set(at_hand), pans
-    drop = position(left)[1] - position(right)[1]
+
+    # The pans stand on the ends of the beam, and each coin is above the pan that it's counted on.
+    [beam] = [path for path in balance.findall(SVG + "path") if path.get("stroke")]
+    assert corners(beam) == [position(left), position(right)]
+    for pan in left, right:
+        for coin in children(pan, "coin"):
+            assert abs(position(coin).x - position(pan).x) < abs(position(balance).x - position(pan).x)
+            assert position(coin).y < position(pan).y
+
+    drop = position(left).y - position(right).y
     return pans, LEFT if drop > 0 else RIGHT if drop < 0 else LEVEL
 
 
@@ -59,22 +53,74 @@ def read_notes(parent):
     return set().union(*(read_suspects(coins, weight) for weight, coins in notes))
 
 
-def check_tree(node, suspects, at_hand, allowed):
-    if leaves := children(node, "leaf"):
+def check_layout(picture):
+    """Everything is on the page, and no words or coins cover each other."""
+    assert picture.get("viewBox") == f"0 0 {picture.get('width')} {picture.get('height')}"
+    coins = descendants(picture, "coin")
+    labels = {text for coin in coins for text in coin}
+    words = [text for text in shapes(picture, "text") if text not in labels]
+    assert all(area(picture).holds(area(part)) for part in words + coins + shapes(picture, "rect"))
+
+    # Coins nest in a pile, so drawing.tests measures those by their centers.
+    areas = [area(part) for part in words + coins]
+    for index, text in enumerate(words):
+        assert not any(areas[index].overlaps(other) for other in areas[index + 1:]), text.text
+
+
+def strokes(line):
+    return [Area.around(ends).grown(0.5) for ends in zip(line, line[1:])]
+
+
+class Tree:
+    """The tree as a reader follows it, along its lines. How its groups nest is ignored."""
+
+    def __init__(self, picture):
+        self.nodes = {node: area(node) for role in ("weighing", "leaf") for node in descendants(picture, role)}
+        paths = [branch.find(SVG + "path") for branch in descendants(picture, "branch")]
+        assert all(path.get("stroke", "none") != "none" for path in paths)
+        self.lines = [corners(path) for path in paths]
+        self.labels = [text for text in shapes(picture, "text") if text.text in (LEFT, LEVEL, RIGHT)]
+        self.root = min(self.nodes, key=lambda node: self.nodes[node].left)
+
+        # One line leads to each node but the root, and nothing crosses to mislead the eye.
+        reached = [end for node in self.nodes for _, end in self.branches(node)]
+        assert len(reached) == len(self.lines) == len(self.labels) == len(self.nodes) - 1
+        assert set(reached) == set(self.nodes) - {self.root}
+        assert not any(a.overlaps(b) for a, b in combinations(self.nodes.values(), 2))
+        for stroke in (stroke for line in self.lines for stroke in strokes(line)):
+            assert not any(stroke.overlaps(node.grown(-1)) for node in self.nodes.values())
+        for a, b in combinations(self.lines, 2):
+            assert a[0] == b[0] or not any(x.overlaps(y) for x, y in product(strokes(a), strokes(b)))
+
+    def branches(self, node):
+        """Returns the label of each line that leaves a node and the node that it ends at, top first."""
+        box = self.nodes[node]
+        leaving = [line for line in self.lines if line[0].x == box.right and box.top < line[0].y < box.bottom]
+        found = []
+        for *_, bend, end in sorted(leaving, key=lambda line: line[-1].y):
+            above = Area(bend.x, end.y - 20, end.x, end.y)
+            labels = [label.text for label in self.labels if above.holds(area(label))]
+            ends = [other for other, at in self.nodes.items()
+                    if 0 <= at.left - end.x <= 10 and at.top < end.y < at.bottom]
+            assert bend.y == end.y and len(labels) == len(ends) == 1, f"the line to {end} goes astray"
+            found.append((labels[0], ends[0]))
+        return found
+
+
+def check_tree(tree, node, suspects, at_hand, allowed):
+    branches = tree.branches(node)
+    if node.get("class") == "leaf":
         verdicts = [f"Coin {coin} is {weight}" for coin, weight in suspects] or ["cannot happen"]
-        assert verdicts == lines(leaves[0])[-1:], verdicts
+        assert verdicts == lines(node)[-1:] and not branches, verdicts
         return
 
     assert allowed > 0
-    [box] = children(node, "weighing")
-    pans, _ = read_balance(box, at_hand)
-    assert read_notes(box) == suspects
-    branches = children(node, "branch")
-    labels = [branch.find(SVG + "text").text for branch in branches]
-    assert labels == [LEFT, LEVEL, RIGHT]
-    for label, branch in zip(labels, branches):
+    pans, _ = read_balance(node, at_hand)
+    assert read_notes(node) == suspects
+    assert [label for label, _ in branches] == [LEFT, LEVEL, RIGHT]
+    for label, end in branches:
         rest = {suspect for suspect in suspects if weigh(pans, suspect) == label}
-        check_tree(children(branch, "then")[0], rest, at_hand, allowed - 1)
+        check_tree(tree, end, rest, at_hand, allowed - 1)
 
 
 def check_case(card, answer, suspects, at_hand):
@@ -118,15 +164,17 @@ def check_puzzle(coins, fault, has_good_coin, seed):
     numbers = [str(coin) for coin in range(1, coins + 1)]
     suspects = set(product(numbers, ["heavy", "light"] if fault == "unknown" else [fault]))
     at_hand = numbers + ["G"] * has_good_coin
-    pictures = {file.stem: ElementTree.parse(file).getroot() for file in folder.iterdir()}
+    pictures = {file.stem: load(file) for file in folder.iterdir()}
     for picture in pictures.values():
+        check_layout(picture)
         words = " ".join(lines(picture))
         assert ("heavier" in words, "lighter" in words) == (fault != "light", fault != "heavy")
         assert ("coin G" in words) == has_good_coin
 
     assert lines(children(pictures["plan"], "row")[0]) == at_hand
     allowed = int(re.search(r"at most (\d+) weighing", " ".join(lines(pictures["plan"])))[1])
-    check_tree(children(pictures["plan-answer"], "tree")[0], suspects, at_hand, allowed)
+    tree = Tree(pictures["plan-answer"])
+    check_tree(tree, tree.root, suspects, at_hand, allowed)
 
     cases = [name for name in pictures if re.fullmatch(r"case-\d+", name)]
     assert bool(cases) == (len(suspects) > 1)
