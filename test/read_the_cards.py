@@ -13,6 +13,31 @@ from pathlib import Path
 from page import SVG, Area, area, children, corners, descendants, lines, load, position, shapes
 
 LEFT, LEVEL, RIGHT = "left pan sinks", "pans are level", "right pan sinks"
+LIST, NAME, FINISH = "Round up the suspects", "Name the coin", "Finish the job"
+EMPTY_BALANCE = ([], []), LEVEL
+
+FAULTS = {
+    "heavy": "It is a little heavier than a true coin.",
+    "light": "It is a little lighter than a true coin.",
+    "unknown": "It is a little heavier or lighter than a true coin, and nobody knows which.",
+}
+
+
+class Puzzle:
+    def __init__(self, coins, fault, has_good_coin):
+        numbers = [str(coin) for coin in range(1, coins + 1)]
+        self.is_unknown = fault == "unknown"
+        self.suspects = set(product(numbers, ["heavy", "light"] if self.is_unknown else [fault]))
+        self.at_hand = numbers + ["G"] * has_good_coin
+        self.options = ["--coins", str(coins), "--fault", fault] + ["--good-coin"] * has_good_coin
+        self.has_plan = coins >= 3 or has_good_coin or not self.is_unknown
+
+        self.goal = "the false coin" + ", and tells whether it is heavy or light," * self.is_unknown
+        self.setting = " ".join([
+            "Coin 1 is false." if coins == 1 else f"These {coins} coins look alike, but exactly one is false.",
+            FAULTS[fault],
+            *["You also have coin G, which is known to be good."] * has_good_coin,
+        ])
 
 
 def read_balance(parent, at_hand):
@@ -43,14 +68,45 @@ def weigh(pans, suspect):
     return LEFT if left > right else RIGHT if left < right else LEVEL
 
 
+def narrow(suspects, pans, outcome):
+    return {suspect for suspect in suspects if weigh(pans, suspect) == outcome}
+
+
+def captions(parent):
+    """Returns the lines of text around a balance, from the top down."""
+    [balance] = descendants(parent, "balance")
+    texts = set(shapes(parent, "text")) - set(shapes(balance, "text"))
+    return [text.text for text in sorted(texts, key=lambda text: position(text)[::-1])]
+
+
 def read_suspects(coin_list, weight):
     runs = [run.split("–") for run in coin_list.split(", ")]
     return {(str(coin), weight) for run in runs for coin in range(int(run[0]), int(run[-1]) + 1)}
 
 
-def read_notes(parent):
-    notes = re.findall(r"^may be (\w+): (.+)$", "\n".join(lines(parent)), re.M)
-    return set().union(*(read_suspects(coins, weight) for weight, coins in notes))
+def read_notes(notes):
+    matches = [re.fullmatch(r"may be (heavy|light): (.+)", note) for note in notes]
+    return set().union(*(read_suspects(match[2], match[1]) for match in matches))
+
+
+def counted(count, one, many):
+    return f"{count} {one if count == 1 else many}"
+
+
+def check_words(picture, puzzle, seed, title, sentences):
+    """The picture states the puzzle, and says nothing else but the title and these sentences."""
+    if children(picture, "tree"):
+        header = [title, f"Find the False Coin, seed {seed}", puzzle.setting]
+    else:
+        header = [title, "Find the False Coin", puzzle.setting, f"Seed {seed}"]
+    assert picture.find(SVG + "title").text == title
+    assert prose(picture) == header + sentences, prose(picture)
+
+
+def prose(picture):
+    """Returns the headings and paragraphs, without the words that are part of a drawing."""
+    drawings = [part for role in ("slot", "row", "tree", "legend") for part in children(picture, role)]
+    return [" ".join(lines(part)) for part in picture if part not in drawings and lines(part)]
 
 
 def check_layout(picture):
@@ -107,81 +163,146 @@ class Tree:
         return found
 
 
-def check_tree(tree, node, suspects, at_hand, allowed):
+def check_subtree(tree, node, suspects, puzzle, number):
+    """Returns the most weighings that this part of the tree takes."""
     branches = tree.branches(node)
     if node.get("class") == "leaf":
-        verdicts = [f"Coin {coin} is {weight}" for coin, weight in suspects] or ["cannot happen"]
-        assert verdicts == lines(node)[-1:] and not branches, verdicts
-        return
+        verdict = [words for coin, weight in suspects for words in (coin, f"Coin {coin} is {weight}")]
+        assert len(suspects) <= 1 and lines(node) == (verdict or ["cannot happen"]), lines(node)
+        assert not branches
+        return 0
 
-    assert allowed > 0
-    pans, _ = read_balance(node, at_hand)
-    assert read_notes(node) == suspects
+    pans, tilt = read_balance(node, puzzle.at_hand)
+    heading, count, *notes = captions(node)
+    assert pans[0] and tilt == LEVEL and heading == f"Weighing {number}"
+    assert count == counted(len(suspects), "possibility", "possibilities"), count
+    assert read_notes(notes) == suspects
     assert [label for label, _ in branches] == [LEFT, LEVEL, RIGHT]
-    for label, end in branches:
-        rest = {suspect for suspect in suspects if weigh(pans, suspect) == label}
-        check_tree(tree, end, rest, at_hand, allowed - 1)
+    return 1 + max(
+        check_subtree(tree, end, narrow(suspects, pans, label), puzzle, number + 1)
+        for label, end in branches
+    )
 
 
-def check_case(card, answer, suspects, at_hand):
-    slots = list(zip(descendants(card, "slot"), descendants(answer, "slot"), strict=True))
-    assert all(abs(position(slot)[0] - 420) <= 256 for slot, _ in slots), "off the card"
+def check_plan(card, answer, puzzle, seed):
+    """Returns the plan card's question."""
+    tree = Tree(answer)
+    depth = check_subtree(tree, tree.root, puzzle.suspects, puzzle, 1)
+    check_words(answer, puzzle, seed, f"Answer: a plan with {counted(depth, 'weighing', 'weighings')}", [])
+
+    question = f"Make a plan that always finds {puzzle.goal} in at most {counted(depth, 'weighing', 'weighings')}."
+    check_words(card, puzzle, seed, "Make a plan", [
+        question,
+        "Put the same number of coins on each pan. You may choose each weighing after seeing the last "
+        "one, so say what you would do if the left pan sinks, if the pans stay level, and if the right "
+        "pan sinks.",
+    ])
+    assert read_balance(card, puzzle.at_hand) == EMPTY_BALANCE and not descendants(card, "slot")
+    return question
+
+
+def read_slots(picture):
+    """Returns the weighings on a card, from left to right."""
+    slots = sorted(descendants(picture, "slot"), key=position)
+    assert [captions(slot)[0] for slot in slots] == [f"Weighing {n + 1}" for n in range(len(slots))]
+    assert all(abs(position(slot).x - 420) <= 256 for slot in slots), "off the card"
+    return slots
+
+
+def check_case(card, answer, puzzle, seed, number):
+    """Solves the question card, compares the answer card with that, and returns the case's kind."""
+    kind = prose(card)[0].removeprefix(f"Case {number}: ")
+    slots = list(zip(read_slots(card), read_slots(answer), strict=True))
+    if kind == FINISH:
+        blank, last = slots.pop()
+        assert read_balance(blank, puzzle.at_hand) == EMPTY_BALANCE and captions(blank)[1:] == ["your choice"]
+
+    suspects = puzzle.suspects
     for slot, explained in slots:
-        if "your choice" in lines(slot):
-            assert read_balance(slot, at_hand) == (([], []), LEVEL)
-            continue
-        pans, tilt = read_balance(slot, at_hand)
-        assert tilt in lines(slot) and read_balance(explained, at_hand) == (pans, tilt)
-        suspects = {suspect for suspect in suspects if weigh(pans, suspect) == tilt}
-        assert read_notes(explained) == suspects
+        pans, tilt = read_balance(slot, puzzle.at_hand)
+        assert pans[0] and read_balance(explained, puzzle.at_hand) == (pans, tilt)
+        suspects = narrow(suspects, pans, tilt)
+        assert captions(slot)[1:] == [tilt] == captions(explained)[1:2]
+        assert read_notes(captions(explained)[2:]) == suspects
 
-    title = card.find(SVG + "title").text
-    words = " ".join(lines(answer))
-    if title.endswith("Name the coin"):
-        assert re.findall(r"Coin (\d+) is (heavy|light)\.", words) == list(suspects)
-    elif title.endswith("Round up the suspects"):
-        listed = re.findall(r"Coins? ([\d, –]+) may be (\w+)\.", words)
-        assert set().union(*(read_suspects(*each) for each in listed)) == suspects
+    assert slots and (len(suspects) == 1 if kind == NAME else len(suspects) > 1)
+    hint = "Cross out the coins that you can clear."
+    if kind == NAME:
+        question = "Which coin is false, and is it heavy or light?" if puzzle.is_unknown else "Which coin is false?"
+        [(coin, weight)] = suspects
+        solution = [f"Coin {coin} is {weight}.", "No other possibility fits what the balance showed."]
+    elif kind == LIST:
+        question = "Which coins could still be false?"
+        question += " For each one, say whether it could be heavy, light or either." * puzzle.is_unknown
+        listed = prose(answer)[-2]
+        sentences = [re.fullmatch(r"Coins? ([\d, –]+) may be (\w+)\.", each) for each in re.split(r"(?<=\.) ", listed)]
+        assert set().union(*(read_suspects(*each.groups()) for each in sentences)) == suspects
+        solution = [
+            listed,
+            f"That leaves {len(suspects)} of the {len(puzzle.suspects)} possibilities. The grey coins are cleared.",
+        ]
     else:
-        pans, _ = read_balance(slots[-1][1], at_hand)
-        assert f"Weigh {', '.join(pans[0])} against {', '.join(pans[1])}." in words
-        endings = re.findall(r"If the ([a-z ]+), coin (\d+) is (\w+)\.", words)
-        assert sorted(endings) == sorted((weigh(pans, suspect), *suspect) for suspect in suspects)
-        assert len({ending[0] for ending in endings}) == len(suspects)
+        assert kind == FINISH, kind
+        question = f"Choose one more weighing that finds {puzzle.goal} whatever the balance shows."
+        hint += " Then put the same number of coins on each pan."
+        solution = finishing_words(last, suspects, puzzle)
+
+    check_words(card, puzzle, seed, f"Case {number}: {kind}", [question, hint])
+    check_words(answer, puzzle, seed, f"Answer to case {number}", solution)
+    return kind
 
 
-def check_puzzle(coins, fault, has_good_coin, seed):
-    folder = Path(f"{coins}-{fault}-{has_good_coin}")
-    options = f"--out {folder} --coins {coins} --fault {fault} --cases 99 --seed {seed}".split()
-    options += ["--good-coin"] * has_good_coin
+def finishing_words(slot, suspects, puzzle):
+    """Checks that the slot's weighing tells the suspects apart, and returns what the card should say."""
+    pans, tilt = read_balance(slot, puzzle.at_hand)
+    assert tilt == LEVEL and captions(slot)[1:] == ["one way to finish"]
+    assert len({weigh(pans, suspect) for suspect in suspects}) == len(suspects)
+    endings = [
+        f"If the {outcome}, coin {coin} is {weight}."
+        for outcome in (LEFT, LEVEL, RIGHT) for coin, weight in narrow(suspects, pans, outcome)
+    ]
+    return [
+        f"Weigh {', '.join(pans[0])} against {', '.join(pans[1])}.",
+        " ".join([*endings, "Any other weighing that tells these apart is right too."]),
+    ]
+
+
+def check_puzzle(puzzle, seed):
+    folder = Path(f"club-{seed}")
+    options = f"--out {folder} --cases 99 --seed {seed}".split() + puzzle.options
     print(*options)
     run = subprocess.run([os.environ["PROGRAM"], *options], capture_output=True, text=True)
-    if fault == "unknown" and coins < 3 and not has_good_coin:
+    if not puzzle.has_plan:
         assert (run.returncode, run.stdout, folder.exists()) == (1, "", False)
         return
-    assert run.returncode == 0, run.stderr
+    assert (run.returncode, run.stderr) == (0, ""), run.stderr
 
-    numbers = [str(coin) for coin in range(1, coins + 1)]
-    suspects = set(product(numbers, ["heavy", "light"] if fault == "unknown" else [fault]))
-    at_hand = numbers + ["G"] * has_good_coin
     pictures = {file.stem: load(file) for file in folder.iterdir()}
-    for picture in pictures.values():
+    for name, picture in pictures.items():
         check_layout(picture)
-        words = " ".join(lines(picture))
-        assert ("heavier" in words, "lighter" in words) == (fault != "light", fault != "heavy")
-        assert ("coin G" in words) == has_good_coin
+        rows = [lines(row) for row in descendants(picture, "row")]
+        assert rows == ([] if name == "plan-answer" else [puzzle.at_hand])
 
-    assert lines(children(pictures["plan"], "row")[0]) == at_hand
-    allowed = int(re.search(r"at most (\d+) weighing", " ".join(lines(pictures["plan"])))[1])
-    tree = Tree(pictures["plan-answer"])
-    check_tree(tree, tree.root, suspects, at_hand, allowed)
+    question = check_plan(pictures.pop("plan"), pictures.pop("plan-answer"), puzzle, seed)
+    kinds = []
+    while pictures:
+        number = len(kinds) + 1
+        card, answer = pictures.pop(f"case-{number:02}"), pictures.pop(f"case-{number:02}-answer")
+        kinds.append(check_case(card, answer, puzzle, seed, number))
+    assert bool(kinds) == (len(puzzle.suspects) > 1)
 
-    cases = [name for name in pictures if re.fullmatch(r"case-\d+", name)]
-    assert bool(cases) == (len(suspects) > 1)
-    for name in cases:
-        check_case(pictures[name], pictures[name + "-answer"], suspects, at_hand)
+    assert run.stdout.splitlines() == [
+        puzzle.setting,
+        question,
+        "",
+        f"Saved in {folder}, with seed {seed}:",
+        "  plan.svg     Make a plan",
+        *(f"  case-{index + 1:02}.svg  {kind}" for index, kind in enumerate(kinds)),
+        "Each card's answer is beside it, in NAME-answer.svg.",
+        f"The plan ran out of detective cases after {len(kinds)}.",
+    ], run.stdout
 
 
-every_puzzle = product(range(1, 13), ["heavy", "light", "unknown"], [False, True])
-for seed, puzzle in enumerate(every_puzzle):
-    check_puzzle(*puzzle, seed)
+every_puzzle = product(range(1, 13), FAULTS, [False, True])
+for seed, choices in enumerate(every_puzzle):
+    check_puzzle(Puzzle(*choices), seed)
