@@ -1,8 +1,8 @@
 #!/usr/bin/env python3
 """Runs the built program on all 72 puzzles, and checks the saved pictures as a club member would.
 
-It goes only by what's drawn: the coins on each pan, which pan is lower, where the lines lead, and
-the words.
+It goes only by what's drawn: the coins on each pan, which pan is lower, where the lines lead, the
+colors and the words.
 """
 import os
 import re
@@ -15,6 +15,7 @@ from page import SVG, Area, area, children, corners, descendants, lines, load, p
 LEFT, LEVEL, RIGHT = "left pan sinks", "pans are level", "right pan sinks"
 LIST, NAME, FINISH = "Round up the suspects", "Name the coin", "Finish the job"
 EMPTY_BALANCE = ([], []), LEVEL
+GOOD = "known to be good"
 
 FAULTS = {
     "heavy": "It is a little heavier than a true coin.",
@@ -89,6 +90,43 @@ def read_notes(notes):
     return set().union(*(read_suspects(match[2], match[1]) for match in matches))
 
 
+def fill(coin):
+    return shapes(coin, "circle")[0].get("fill")
+
+
+def is_grey(color):
+    channels = bytes.fromhex(color.removeprefix("#"))
+    return max(channels) - min(channels) < 16
+
+
+def read_legend(picture):
+    """Returns what each color means, going by the words to the right of each dot."""
+    [legend] = children(picture, "legend")
+    parts = sorted(legend, key=lambda part: position(part).x)
+    meanings = {dot.get("fill"): words.text for dot, words in zip(parts[::2], parts[1::2], strict=True)}
+    assert len(set(meanings.values())) == len(parts) // 2, "two entries are alike"
+
+    # The answer cards have no legend, and just say that the grey coins are cleared.
+    assert all(is_grey(color) == (words == GOOD) for color, words in meanings.items()), meanings
+    return meanings
+
+
+def check_colors(part, suspects, legend):
+    for coin in descendants(part, "coin"):
+        weights = sorted(weight for label, weight in suspects if [label] == lines(coin))
+        assert legend[fill(coin)] == ("may be " + " or ".join(weights) if weights else GOOD), lines(coin)
+
+
+def check_coins_look_alike(card):
+    """On a question card, nothing but its number sets one coin apart, and only G is cleared."""
+    looks = set()
+    for coin in descendants(card, "coin"):
+        assert is_grey(fill(coin)) == (lines(coin) == ["G"])
+        if lines(coin) != ["G"]:
+            looks.add(tuple((part.tag, *(item for item in part.items() if item[0] != "placement")) for part in coin))
+    assert len(looks) == 1, looks
+
+
 def counted(count, one, many):
     return f"{count} {one if count == 1 else many}"
 
@@ -136,6 +174,7 @@ class Tree:
         assert all(path.get("stroke", "none") != "none" for path in paths)
         self.lines = [corners(path) for path in paths]
         self.labels = [text for text in shapes(picture, "text") if text.text in (LEFT, LEVEL, RIGHT)]
+        self.legend = read_legend(picture)
         self.root = min(self.nodes, key=lambda node: self.nodes[node].left)
 
         # One line leads to each node but the root, and nothing crosses to mislead the eye.
@@ -165,6 +204,7 @@ class Tree:
 
 def check_subtree(tree, node, suspects, puzzle, number):
     """Returns the most weighings that this part of the tree takes."""
+    check_colors(node, suspects, tree.legend)
     branches = tree.branches(node)
     if node.get("class") == "leaf":
         verdict = [words for coin, weight in suspects for words in (coin, f"Coin {coin} is {weight}")]
@@ -186,6 +226,7 @@ def check_subtree(tree, node, suspects, puzzle, number):
 
 def check_plan(card, answer, puzzle, seed):
     """Returns the plan card's question."""
+    check_coins_look_alike(card)
     tree = Tree(answer)
     depth = check_subtree(tree, tree.root, puzzle.suspects, puzzle, 1)
     check_words(answer, puzzle, seed, f"Answer: a plan with {counted(depth, 'weighing', 'weighings')}", [])
@@ -209,8 +250,9 @@ def read_slots(picture):
     return slots
 
 
-def check_case(card, answer, puzzle, seed, number):
+def check_case(card, answer, puzzle, seed, number, legend):
     """Solves the question card, compares the answer card with that, and returns the case's kind."""
+    check_coins_look_alike(card)
     kind = prose(card)[0].removeprefix(f"Case {number}: ")
     slots = list(zip(read_slots(card), read_slots(answer), strict=True))
     if kind == FINISH:
@@ -221,10 +263,12 @@ def check_case(card, answer, puzzle, seed, number):
     for slot, explained in slots:
         pans, tilt = read_balance(slot, puzzle.at_hand)
         assert pans[0] and read_balance(explained, puzzle.at_hand) == (pans, tilt)
+        check_colors(explained, suspects, legend)  # The coins on the pans show what was known before.
         suspects = narrow(suspects, pans, tilt)
         assert captions(slot)[1:] == [tilt] == captions(explained)[1:2]
         assert read_notes(captions(explained)[2:]) == suspects
 
+    check_colors(children(answer, "row")[0], suspects, legend)
     assert slots and (len(suspects) == 1 if kind == NAME else len(suspects) > 1)
     hint = "Cross out the coins that you can clear."
     if kind == NAME:
@@ -245,6 +289,7 @@ def check_case(card, answer, puzzle, seed, number):
         assert kind == FINISH, kind
         question = f"Choose one more weighing that finds {puzzle.goal} whatever the balance shows."
         hint += " Then put the same number of coins on each pan."
+        check_colors(last, suspects, legend)
         solution = finishing_words(last, suspects, puzzle)
 
     check_words(card, puzzle, seed, f"Case {number}: {kind}", [question, hint])
@@ -283,12 +328,13 @@ def check_puzzle(puzzle, seed):
         rows = [lines(row) for row in descendants(picture, "row")]
         assert rows == ([] if name == "plan-answer" else [puzzle.at_hand])
 
+    legend = read_legend(pictures["plan-answer"])
     question = check_plan(pictures.pop("plan"), pictures.pop("plan-answer"), puzzle, seed)
     kinds = []
     while pictures:
         number = len(kinds) + 1
         card, answer = pictures.pop(f"case-{number:02}"), pictures.pop(f"case-{number:02}-answer")
-        kinds.append(check_case(card, answer, puzzle, seed, number))
+        kinds.append(check_case(card, answer, puzzle, seed, number, legend))
     assert bool(kinds) == (len(puzzle.suspects) > 1)
 
     assert run.stdout.splitlines() == [
