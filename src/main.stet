@@ -36,11 +36,26 @@ Options is cli.Cli {
   cases as "-n --cases N"
 }
 
+// A refusal saves nothing, removes nothing and prints no riddle.
+claim before folder.save(_, _) { Riddle.new returned _ }
+claim before io.write_stdout(_) { folder.save returned _ }
+claim never uses files except [folder.save]
+
+spec fn Options.describes(self, puzzle: Puzzle) -> Bool {
+  puzzle.coins == @coins and puzzle.fault == @fault and puzzle.has_good_coin == @good_coin
+}
+
 fn run(options: Options) {
-  // A refusal saves nothing, removes nothing and prints no riddle.
-  claim before folder.save(_, _) { Riddle.new returned _ }
-  claim before io.write_stdout(_) { folder.save returned _ }
-  claim never uses files except [folder.save]
+  // It's the leader's own puzzle and number of weighings that are judged, and then drawn.
+  claim before Riddle.new(asked, limit, _) {
+    options.describes(asked) and limit == options.weighings
+  }
+
+  claim before pictures(drawn, _) {
+    options.describes(drawn.puzzle)
+      and (options.weighings is none or options.weighings == drawn.allowed)
+      and (options.seed is none or options.seed == drawn.seed)
+  }
 
   puzzle = Puzzle { coins: options.coins, fault: options.fault, has_good_coin: options.good_coin }
   riddle = Riddle(puzzle, options.weighings, options.seed else Random.below(fresh_seeds))

@@ -61,6 +61,45 @@ test "a good coin makes two weighings enough for four coins" with scenarios {
   with_tool(() => { expect run_command("-o club -c 4 -w 2 -g").exit_code == 0 })
 }
 
+test "the card allows what the leader allowed, and the tree is still a shortest plan"
+    with scenarios {
+  allowed = each(3, 4, 100)
+  with_tool(() => {
+    expect run_command("-o club -n 0 -w {allowed}").stdout
+      .contains(" at most {allowed} weighings.\n")
+    expect saved("plan.svg").contains(" at most {allowed} weighings.<")
+    expect saved("plan-answer.svg").contains(">Answer: a plan with 3 weighings<")
+  })
+}
+
+fn seed_on(card: Str) -> Text {
+  after = card.cut_text(">Seed ").1 else panic("every card has a seed")
+  after.cut('<').0
+}
+
+test "each run picks a fresh seed, and the one on the cards repeats them" with scenarios {
+  names = ["plan.svg", "plan-answer.svg", "case-01.svg", "case-01-answer.svg"]
+  with_tool(() => {
+    first = run_command("-o club -n 1")
+    cards = names.map(name => saved(name))
+    seed = seed_on(saved("case-01.svg"))
+
+    expect run_command("-o club -n 1").exit_code == 0
+    expect seed_on(saved("case-01.svg")) != seed
+
+    expect run_command("-o club -n 1 --seed {seed}") == first
+    expect names.map(name => saved(name)) == cards
+  })
+}
+
+test "by default there are six cases, of a dozen coins with an unknown fault" with scenarios {
+  with_tool(() => {
+    result = run_command("-o club --seed 1")
+    expect result.exit_code == 0
+    expect result == run_command("-o club --seed 1 --coins 12 --fault unknown --cases 6")
+  })
+}
+
 test "a wrong command line exits with 2" with scenarios {
   (arguments, message) = each(
     ("", "--out is needed"),

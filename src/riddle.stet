@@ -24,7 +24,7 @@ pub type Refusal =
 
 // With no `limit`, the riddle allows the fewest weighings that are enough.
 pub fn Riddle.new(puzzle: Puzzle, limit: WeighingCount?, seed: Int) -> Riddle {
-  claim if succeeds { result.puzzle == puzzle }
+  claim if succeeds { result.puzzle == puzzle and result.seed == seed }
   claim if succeeds and limit is some(most) { result.allowed == most }
 
   // These are the terms on which `counting_refuses_rightly` rules out every plan.

@@ -40,6 +40,9 @@ class Puzzle:
             *["You also have coin G, which is known to be good."] * has_good_coin,
         ])
 
+    def question(self, allowed):
+        return f"Make a plan that always finds {self.goal} in at most {weighings(allowed)}."
+
 
 def read_balance(parent, at_hand):
     """Returns the coins on the two pans, and the tilt that's drawn."""
@@ -128,7 +131,11 @@ def check_coins_look_alike(card):
 
 
 def counted(count, one, many):
-    return f"{count} {one if count == 1 else many}"
+    return f"{count:,} {one if count == 1 else many}"
+
+
+def weighings(count):
+    return counted(count, "weighing", "weighings")
 
 
 def check_words(picture, puzzle, seed, title, sentences):
@@ -224,22 +231,23 @@ def check_subtree(tree, node, suspects, puzzle, number):
     )
 
 
-def check_plan(card, answer, puzzle, seed):
-    """Returns the plan card's question."""
-    check_coins_look_alike(card)
+def check_plan_answer(answer, puzzle, seed):
+    """Returns the most weighings that the tree takes."""
     tree = Tree(answer)
     depth = check_subtree(tree, tree.root, puzzle.suspects, puzzle, 1)
-    check_words(answer, puzzle, seed, f"Answer: a plan with {counted(depth, 'weighing', 'weighings')}", [])
+    check_words(answer, puzzle, seed, f"Answer: a plan with {weighings(depth)}", [])
+    return depth
 
-    question = f"Make a plan that always finds {puzzle.goal} in at most {counted(depth, 'weighing', 'weighings')}."
+
+def check_plan_card(card, puzzle, seed, allowed):
+    check_coins_look_alike(card)
     check_words(card, puzzle, seed, "Make a plan", [
-        question,
+        puzzle.question(allowed),
         "Put the same number of coins on each pan. You may choose each weighing after seeing the last "
         "one, so say what you would do if the left pan sinks, if the pans stay level, and if the right "
         "pan sinks.",
     ])
     assert read_balance(card, puzzle.at_hand) == EMPTY_BALANCE and not descendants(card, "slot")
-    return question
 
 
 def read_slots(picture):
@@ -312,11 +320,41 @@ def finishing_words(slot, suspects, puzzle):
     ]
 
 
+def run_program(folder, puzzle, seed, *more):
+    options = [*f"--out {folder} --seed {seed}".split(), *puzzle.options, *map(str, more)]
+    print(*options)
+    return subprocess.run([os.environ["PROGRAM"], *options], capture_output=True, text=True)
+
+
+def contents(folder):
+    return {file.name: file.read_bytes() for file in folder.iterdir()}
+
+
+def check_allowances(folder, puzzle, seed, needed):
+    """Runs again, over the riddle in `folder`, with too few weighings and then with enough."""
+    before = contents(folder)
+    for allowed in range(needed):
+        run = run_program(folder, puzzle, seed, "--weighings", allowed)
+        assert (run.returncode, run.stdout, contents(folder)) == (1, "", before)
+        count = len(puzzle.suspects)
+        reason = (
+            f"that gives at most {counted(3 ** allowed, 'outcome', 'outcomes')} for {count} possibilities"
+            if 3 ** allowed < count else f"no first weighing splits the {count} possibilities evenly enough"
+        )
+        assert run.stderr == f"false-coin: {weighings(allowed)} can't be enough: {reason}. It takes {needed}.\n"
+
+    for allowed in needed, needed + 1, 2 ** 63 - 1:
+        run = run_program(folder, puzzle, seed, "--weighings", allowed, "--cases", 0)
+        assert run.returncode == 0 and puzzle.question(allowed) in run.stdout.splitlines()
+        check_plan_card(load(folder / "plan.svg"), puzzle, seed, allowed)
+        after = contents(folder)
+        assert set(after) == {"plan.svg", "plan-answer.svg"}, "an earlier run's cards were left"
+        assert after["plan-answer.svg"] == before["plan-answer.svg"]
+
+
 def check_puzzle(puzzle, seed):
     folder = Path(f"club-{seed}")
-    options = f"--out {folder} --cases 99 --seed {seed}".split() + puzzle.options
-    print(*options)
-    run = subprocess.run([os.environ["PROGRAM"], *options], capture_output=True, text=True)
+    run = run_program(folder, puzzle, seed, "--cases", 99)
     if not puzzle.has_plan:
         assert (run.returncode, run.stdout, folder.exists()) == (1, "", False)
         return
@@ -329,7 +367,8 @@ def check_puzzle(puzzle, seed):
         assert rows == ([] if name == "plan-answer" else [puzzle.at_hand])
 
     legend = read_legend(pictures["plan-answer"])
-    question = check_plan(pictures.pop("plan"), pictures.pop("plan-answer"), puzzle, seed)
+    needed = check_plan_answer(pictures.pop("plan-answer"), puzzle, seed)
+    check_plan_card(pictures.pop("plan"), puzzle, seed, needed)
     kinds = []
     while pictures:
         number = len(kinds) + 1
@@ -339,7 +378,7 @@ def check_puzzle(puzzle, seed):
 
     assert run.stdout.splitlines() == [
         puzzle.setting,
-        question,
+        puzzle.question(needed),
         "",
         f"Saved in {folder}, with seed {seed}:",
         "  plan.svg     Make a plan",
@@ -347,6 +386,8 @@ def check_puzzle(puzzle, seed):
         "Each card's answer is beside it, in NAME-answer.svg.",
         f"The plan ran out of detective cases after {len(kinds)}.",
     ], run.stdout
+
+    check_allowances(folder, puzzle, seed, needed)
 
 
 every_puzzle = product(range(1, 13), FAULTS, [False, True])
