@@ -12,9 +12,28 @@ pub fn case_answer_name(number: Int) -> Text { "case-{number.zero_pad(2)}-answer
 // Replaces the riddle that's in the folder, and leaves other files alone. The old pictures all go
 // first, so that even a run that's cut short can't leave a card beside another riddle's answer.
 pub fn save(folder: Path, pictures: [Picture]) {
+  // Nothing is removed once a new picture has been written, and nothing is written after a removal
+  // has failed. Both are durable, so a power cut can't put them in another order.
+  claim before io.remove(_, durable) { durable and io.save never called }
+  claim before io.save(_, _, durable) { durable and io.remove never failed }
+
+  // By the first write, there has been a removal for each picture that was in the folder.
+  claim before io.save(_, _, _) {
+    any io.list_names(_) returned names {
+      io.remove.calls.size == names.count(name => is_picture_name(name))
+    }
+  }
+
+  claim before io.list_names(_) { io.lock returned _ }
+  claim if succeeds { io.save.calls.size == pictures.size and io.save never failed }
+  claim never uses files except [io.make_folders, io.lock, io.list_names, io.remove, io.save]
+
   io.make_folders(folder)
   _lock = io.lock("{folder}/")
-  for name in io.list_names(folder) {
+  present = io.list_names(folder)
+  for index, name in present {
+    invariant io.remove.calls.size == present[..index].count(each => is_picture_name(each))
+
     if is_picture_name(name) { io.remove("{folder}/{name}") }
   }
 

@@ -1,0 +1,65 @@
+import system { FakeDisk }
+
+with Fs, Disk, FileInfo, FileControl = FakeDisk.new()
+
+// Returns the pictures of a riddle with this many cases. Each holds just the riddle's name.
+fn riddle_named(riddle: Str, cases: Int) -> List<Picture> {
+  var names: List<Text> = [plan_name, plan_answer_name]
+  for number in 1..=cases { names.extend([case_name(number), case_answer_name(number)]) }
+  names.map(name => Picture { name, svg: riddle })
+}
+
+// Returns what a visitor sees in the folder, which leaves out the hidden file of an unfinished
+// save.
+fn in_folder() -> Set<Picture> {
+  names = io.list_names("club").filter(name => not name.starts_with("."))
+  Set.of(names.map(name => Picture { name, svg: io.read_text("club/{name}") }))
+}
+
+fn is_part_of(pictures: [Picture]) -> Bool { Set.of(pictures).has_all(in_folder()) }
+
+test "a save that's cut short at any point leaves pictures of only one riddle" {
+  (old_cases, new_cases) = each((2, 1), (1, 2))
+  earlier = riddle_named("earlier", old_cases)
+  later = riddle_named("later", new_cases)
+  save("club", earlier)
+
+  // The disk fails one change, or loses power there. The last choices come after the save's end.
+  change = each(0..50)
+  is_power_cut = each(false, true)
+  if is_power_cut { Disk.power_loss_after = change } else { Fs.failing_changes = [change] }
+  var is_saved = true
+  save("club", later) catch _ { is_saved = false }
+  Fs.failing_changes = []
+  if is_power_cut { Disk.restart(each(0..4)) }
+
+  expect is_part_of(earlier) or is_part_of(later)
+  if change == 0 { expect not is_saved }
+  if change == 49 { expect is_saved }
+  if is_saved { expect in_folder() == Set.of(later) }
+
+  save("club", later)
+  expect in_folder() == Set.of(later)
+}
+
+test "every picture of the longest riddle is replaced, and nobody else's file" {
+  // A tree of three weighings has 39 branches, and none of them gives more than two cases.
+  save("club", riddle_named("earlier", 2 * 39))
+  others = ["notes.txt", "plan.png", "case-01-mine.svg", "case-1.svg", "my-plan.svg"].map(
+    name => Picture { name, svg: "mine" }
+  )
+  for other in others { io.save("club/{other.name}", other.svg) }
+
+  later = riddle_named("later", 0)
+  save("club", later)
+  expect in_folder() == Set.of(later + others)
+}
+
+test "nothing is written if an old picture can't be removed" {
+  earlier = riddle_named("earlier", 1)
+  save("club", earlier)
+  Fs.denied = ["club/{each(earlier).name}"]
+  expect save("club", riddle_named("later", 0)) fails io.Error { reason: :denied, .. }
+  Fs.denied = []
+  expect is_part_of(earlier)
+}
