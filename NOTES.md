@@ -22,7 +22,8 @@
 - The tree shows all three outcomes of each weighing, and marks those that cannot happen.
 - One coin whose fault is known is accepted. Its plan has no weighings, and it has no cases.
 - A refusal says why, and how many weighings it would take. It leaves the folder as it was.
-- The cases mix the three kinds evenly while they last, and are numbered easiest first.
+- The cases mix the three kinds evenly while they last, and are numbered easiest first. If the
+  plan has enough cases for an even mix that keeps the next rule, the leader gets an even mix.
 - No question card pictures the weighing that another card asks for after the same clues.
 - If the plan has fewer cases than were asked for, the command saves those it has and says so.
 - Question cards and the printed summary hold no answers.

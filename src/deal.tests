@@ -1,3 +1,4 @@
+import ./helpers { every_puzzle }
 import ./puzzle { Puzzle }
 
 fn dozen(seed: Int) -> Riddle { Riddle(Puzzle { coins: 12, fault: :unknown }, none, seed) }
@@ -24,4 +25,54 @@ test "a small plan gives the cases that it has" {
   riddle = Riddle(Puzzle { coins: 3, fault: :heavy }, none, seed: 1)
   expect choose_cases(riddle, 6).size == 3
   expect choose_cases(riddle, 0).is_empty()
+}
+
+// Whether `shown` pictures the answer to `asked`, straight after the same clues.
+fn reveals(shown: Case, asked: Case) -> Bool {
+  :choose_last_weighing(answer) = asked.task else return false
+  at = asked.clues.size
+  shown.clues.get(at)?.weighing == answer and shown.clues[..at] == asked.clues
+}
+
+// Counts the cases of each kind, easiest first.
+fn tally(cases: [Case]) -> List<Int> {
+  [
+    cases.count(case => case.task is :list_suspects(_)),
+    cases.count(case => case.task is :name_coin(_)),
+    cases.count(case => case.task is :choose_last_weighing(_)),
+  ]
+}
+
+// Returns how many cases are left if no kind may be more than one ahead of another.
+fn even_part(counts: [Int]) -> Int {
+  fewest = counts.min() else panic("three kinds")
+  counts.sum(count => min(count, fewest + 1))
+}
+
+// Returns the size of the largest even mix, by trying each undecided case both in and out.
+fn best_even_part(kept: [Case], undecided: [Case]) -> Int {
+  asked = undecided.first() else return even_part(tally(kept))
+  with_it = kept.filter(shown => not reveals(shown, asked)) + [asked]
+  max(best_even_part(kept, undecided[1..]), best_even_part(with_it, undecided[1..]))
+}
+
+test "in every puzzle, the kinds are mixed as evenly as its cases allow" {
+  set_time_limit(120s)
+  riddle = Riddle(each(every_puzzle()), none, each(0..3)) catch :nothing_to_compare { return }
+  cases = all_cases(riddle)
+  best = best_even_part(
+    cases.filter(case => case.task is not :choose_last_weighing(_)),
+    cases.filter(case => case.task is :choose_last_weighing(_)),
+  )
+
+  for count in 0..=best {
+    counts = tally(choose_cases(riddle, count))
+    expect counts.sum() == count and even_part(counts) == count
+  }
+}
+
+test "an early choice doesn't use up the cases that an even mix needs" {
+  seed = each(0..8)
+  expect tally(choose_cases(Riddle(Puzzle { coins: 9, fault: :heavy }, none, seed), 6)) == [2, 2, 2]
+  expect tally(choose_cases(Riddle(Puzzle { coins: 4, fault: :heavy }, none, seed), 3)) == [1, 1, 1]
 }
