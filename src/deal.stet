@@ -8,12 +8,28 @@ pub type CaseCount = Int where it >= 0
 // Returns `count` cases of mixed kinds, easiest first, or fewer if the plan runs out of them.
 pub fn choose_cases(riddle: Riddle, count: CaseCount) -> List<Case> {
   claim result.size <= count
+  claim every case in result { case.puzzle == riddle.puzzle }
+  claim every shown in result {
+    every asked in result { not pictures_answer(shown, asked) }
+  }
+
+  claim every i in 1..result.size { difficulty(result[i - 1].task) <= difficulty(result[i].task) }
 
   var pool = all_cases(riddle), chosen = List<Case>()
   var rng = random.new(riddle.seed)
   rng.shuffle(edit pool)
   even_goal = min(count, largest_even_deal(pool))
   while chosen.size < count {
+    invariant every case in pool { case.puzzle == riddle.puzzle }
+    invariant every case in chosen { case.puzzle == riddle.puzzle }
+    invariant every a in chosen {
+      every b in chosen { not pictures_answer(a, b) }
+    }
+
+    invariant every a in chosen {
+      every b in pool { not pictures_answer(a, b) and not pictures_answer(b, a) }
+    }
+
     at = pool.find_min_by(case => rank(case, chosen, pool, even_goal)) else break
     next = pool.remove(at)
     pool.retain(case => not clash(case, next))
@@ -21,6 +37,13 @@ pub fn choose_cases(riddle: Riddle, count: CaseCount) -> List<Case> {
   }
 
   chosen.sorted_by(case => (difficulty(case.task), case.clues.size))
+}
+
+// Whether `shown` has the clues of `asked`, and then the weighing that's the answer to it.
+pub spec fn pictures_answer(shown: Case, asked: Case) -> Bool {
+  :choose_last_weighing(answer) = asked.task else return false
+  at = asked.clues.size
+  at < shown.clues.size and shown.clues[..at] == asked.clues and shown.clues[at].weighing == answer
 }
 
 // The next case is of the kind that's been chosen least. It leaves enough others for `even_goal`

@@ -71,6 +71,27 @@ test "in every puzzle, the kinds are mixed as evenly as its cases allow" {
   }
 }
 
+test "in every puzzle, no card gives another away, and a kind is only left behind when it's used up" {
+  set_time_limit(120s)
+  riddle = Riddle(each(every_puzzle()), none, each(0..3)) catch :nothing_to_compare { return }
+  cases = all_cases(riddle)
+  for count in [1, 2, 6, 10, 20, Int.max_value()] {
+    dealt = choose_cases(riddle, count)
+    expect dealt.all(case => cases.has(case) and dealt.count(other => other == case) == 1)
+    expect not dealt.any(shown => dealt.any(asked => reveals(shown, asked)))
+    expect dealt.map(case => tally([case]).find(1) else panic("a case has a kind")).is_sorted()
+
+    spare = cases.filter(
+      case => not dealt.any(other => other == case or reveals(other, case) or reveals(case, other))
+    )
+    expect dealt.size == count or spare.is_empty()
+    counts = tally(dealt)
+    for kind, spare_count in tally(spare) {
+      expect spare_count == 0 or counts.all(other => other <= counts[kind] + 1)
+    }
+  }
+}
+
 test "an early choice doesn't use up the cases that an even mix needs" {
   seed = each(0..8)
   expect tally(choose_cases(Riddle(Puzzle { coins: 9, fault: :heavy }, none, seed), 6)) == [2, 2, 2]

@@ -40,6 +40,8 @@ pub spec fn is_right_answer(task: Task, puzzle: Puzzle, clues: [Clue]) -> Bool {
 
 // Returns every case that the riddle's branches give.
 pub fn all_cases(riddle: Riddle) -> List<Case> {
+  claim every case in result { case.puzzle == riddle.puzzle }
+
   cases_from(riddle.plan, riddle.puzzle, [], riddle.puzzle.suspects())
 }
 
@@ -49,6 +51,7 @@ fn cases_from(plan: Plan, puzzle: Puzzle, clues: [Clue], suspects: [Suspect]) ->
     every clue in clues { is_legal(clue.weighing, puzzle) }
   proved require every suspect: Suspect { suspects.has(suspect) == fits(suspect, puzzle, clues) }
   proved require every suspect in suspects { names(plan, suspect) }
+  claim every case in result { case.puzzle == puzzle }
 
   var cases = List<Case>()
   if not clues.is_empty() {
