@@ -73,3 +73,12 @@ pub proof fn heavier_pan_sinks(weighing: Weighing, puzzle: Puzzle, culprit: Susp
   claim (weighing.outcome(culprit) == :left_sinks) == (left > right)
   claim (weighing.outcome(culprit) == :right_sinks) == (left < right)
 }
+
+// Spells out `is_legal` for up to four coins and no good one.
+pub proof fn few_coins_on_pans(weighing: Weighing, puzzle: Puzzle) {
+  require is_legal(weighing, puzzle), puzzle.coins <= 4, not puzzle.has_good_coin
+
+  spec places = [weighing.places[1], weighing.places[2], weighing.places[3], weighing.places[4]]
+  claim places.count_of(:left) == places.count_of(:right) and places.has(:left)
+  claim every coin in puzzle.coins + 1..5 { weighing.places[coin] == :aside }
+}

@@ -1,5 +1,6 @@
 // A riddle is a puzzle, the weighings that it allows, and a plan that answers it.
-import ./plan { Plan, longest_path, names, solves }
+import ./balance { few_coins_on_pans }
+import ./plan { Plan, longest_path, names, solves, weighs_legally }
 import ./puzzle { Puzzle, Suspect }
 import ./search { has_too_few_outcomes, shortest_plan }
 

@@ -36,10 +36,18 @@ test "up to five coins, a riddle is refused exactly when trying every weighing f
     == can_separate(puzzle.suspects(), every_weighing(puzzle), allowed)
 }
 
-// The counting argument is proved, and the test above covers what's left.
-test "every refusal of more than five coins is by counting" {
-  puzzle = each(every_puzzle().filter(large => large.coins > 5))
-  _ = Riddle(puzzle, each(0..=3), seed: 1) catch refusal { expect refusal is :too_few_outcomes(..) }
+// proofs/riddle.stet rules out every plan in each of these situations.
+test "every refusal is one of those that are proved right" {
+  puzzle = each(every_puzzle())
+  allowed = each(0..=4)
+  is_unaided = puzzle.fault == :unknown and not puzzle.has_good_coin
+  _ = Riddle(puzzle, allowed, seed: each(0..3)) catch refusal {
+    match refusal {
+      :too_few_outcomes(..) => expect 3.pow(allowed) < puzzle.suspects().size
+      :no_even_split(..) => expect is_unaided and puzzle.coins == 4 and allowed == 2
+      :nothing_to_compare => expect is_unaided and puzzle.coins < 3
+    }
+  }
 }
 
 test "a riddle allows the fewest weighings, unless the leader chooses more" {
