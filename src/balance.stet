@@ -10,8 +10,17 @@ pub type Outcome = left_sinks | level | right_sinks
 
 // Returns the coins that are in `place`, with the good coin last.
 pub fn Weighing.coins_on(self, place: Place) -> List<Coin> {
+  claim every coin: Coin { result.has(coin) == (@places[coin] == place) }
+  claim result.size == @places.count_of(place)
+
   var coins = List<Coin>()
-  for coin in 1..=max_coins {
+  for coin in 1..max_coins + 1 {
+    invariant every other: Coin {
+      coins.has(other) == (1 <= other < coin and @places[other] == place)
+    }
+
+    invariant coins.size == @places[1..coin].count_of(place)
+
     if @places[coin] == place { coins.push(coin) }
   }
 

@@ -102,6 +102,8 @@ fn pan(coins: [Coin], beam_end: Point, suspects: [Suspect]?) -> Html {
 
 // Returns where each coin of a pan sits, in reading order: one layer, or two with the wider below.
 fn pile(count: Size) -> List<Point> {
+  claim result.size == count
+
   upper = if count > coins_per_layer { count / 2 } else { 0 }
   lower = count - upper
   floor = -23 - coin_radius
