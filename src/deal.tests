@@ -7,6 +7,16 @@ test "six cases of the dozen are two of each kind, easiest first" (seed: Int) {
   expect choose_cases(dozen(seed), 6).map(case => difficulty(case.task)) == [1, 1, 2, 2, 3, 3]
 }
 
+test "the dozen's first three cases each begin with a different result" (seed: Int) {
+  expect Set.of(choose_cases(dozen(seed), 3).map(case => case.clues[0].outcome)).size == 3
+}
+
+test "the seed chooses the cases, even where it gives the same plan" {
+  riddles = List.filled_by(8, seed => Riddle(Puzzle { coins: 3, fault: :heavy }, none, seed))
+  expect riddles.all(riddle => riddle.plan == riddles[0].plan)
+  expect riddles.any(riddle => choose_cases(riddle, 1) != choose_cases(riddles[0], 1))
+}
+
 test "no case comes twice, and none shows the weighing that another asks for" {
   cases = choose_cases(dozen(each(0..10)), each(6, 20, Int.max_value()))
   for case in cases {

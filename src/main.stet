@@ -46,11 +46,12 @@ spec fn Options.describes(self, puzzle: Puzzle) -> Bool {
 }
 
 fn run(options: Options) {
-  // It's the leader's own puzzle and number of weighings that are judged, and then drawn.
+  // The leader's own choices are the ones that are judged, and then drawn.
   claim before Riddle.new(asked, limit, _) {
     options.describes(asked) and limit == options.weighings
   }
 
+  claim before choose_cases(_, count) { count == options.cases }
   claim before pictures(drawn, _) {
     options.describes(drawn.puzzle)
       and (options.weighings is none or options.weighings == drawn.allowed)

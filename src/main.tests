@@ -42,6 +42,14 @@ test "a small plan says that it ran out of cases" with scenarios {
   })
 }
 
+test "a large plan gives as many cases as were asked for" with scenarios {
+  with_tool(() => {
+    printed = run_command("-o club -n 24 --seed 1").stdout
+    expect printed.count("  case-") == 24 and not printed.contains("ran out")
+    expect saved("case-24-answer.svg").contains(">Answer to case 24<")
+  })
+}
+
 test "too few weighings give a reason, and no riddle" with scenarios {
   with_tool(() => {
     expect run_command("-o club -w 2") == refused(
