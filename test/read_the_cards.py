@@ -102,6 +102,24 @@ def is_grey(color):
     return max(channels) - min(channels) < 16
 
 
+def brightness(color):
+    digits = color.removeprefix("#")
+    return sum(bytes.fromhex(digits if len(digits) == 6 else re.sub("(.)", r"\1\1", digits))) / 3
+
+
+def check_ink(picture):
+    """Words and the tree's lines are dark on a light page, but light on a card's dark title band."""
+    assert brightness(picture.find(SVG + "rect").get("fill")) > 192
+    band = picture.find(SVG + "path")
+    assert band is None or brightness(band.get("fill")) < 128
+    for text in shapes(picture, "text"):
+        is_on_band = band is not None and position(text).y < 84
+        ink = brightness(text.get("fill"))
+        assert (ink > 192 if is_on_band else ink < 128), text.text
+    for branch in descendants(picture, "branch"):
+        assert brightness(branch.find(SVG + "path").get("stroke")) < 128
+
+
 def read_legend(picture):
     """Returns what each color means, going by the words to the right of each dot."""
     [legend] = children(picture, "legend")
@@ -178,7 +196,6 @@ class Tree:
     def __init__(self, picture):
         self.nodes = {node: area(node) for role in ("weighing", "leaf") for node in descendants(picture, role)}
         paths = [branch.find(SVG + "path") for branch in descendants(picture, "branch")]
-        assert all(path.get("stroke", "none") != "none" for path in paths)
         self.lines = [corners(path) for path in paths]
         self.labels = [text for text in shapes(picture, "text") if text.text in (LEFT, LEVEL, RIGHT)]
         self.legend = read_legend(picture)
@@ -363,6 +380,7 @@ def check_puzzle(puzzle, seed):
     pictures = {file.stem: load(file) for file in folder.iterdir()}
     for name, picture in pictures.items():
         check_layout(picture)
+        check_ink(picture)
         rows = [lines(row) for row in descendants(picture, "row")]
         assert rows == ([] if name == "plan-answer" else [puzzle.at_hand])
 
