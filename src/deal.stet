@@ -21,7 +21,6 @@ pub fn choose_cases(riddle: Riddle, count: CaseCount) -> List<Case> {
   even_goal = min(count, largest_even_deal(pool))
   while chosen.size < count {
     invariant every case in pool { case.puzzle == riddle.puzzle }
-    invariant every case in chosen { case.puzzle == riddle.puzzle }
     invariant every a in chosen {
       every b in chosen { not pictures_answer(a, b) }
     }

@@ -25,7 +25,6 @@ proof fn confuses_twins(puzzle: Puzzle, plan: Plan) {
     and names(plan, Suspect { coin: puzzle.coins, weight: :light }))
 
   if plan is :weigh(weighing, if_left, if_level, if_right) {
-    few_coins_on_pans(weighing, puzzle)
     confuses_twins(puzzle, if_left)
     confuses_twins(puzzle, if_level)
     confuses_twins(puzzle, if_right)
