@@ -4,6 +4,9 @@
 - **When the fault is unknown, is it enough to name the coin?** The spec asks for a plan that
   "separates all the possibilities", so a plan also has to tell heavy from light, and the card asks
   for both. So 4 coins in 2 weighings are refused, though 2 are enough just to point at the coin.
+- **When many cases are asked for, does the mix or the number matter more?** Each "Finish the job"
+  card rules out the "Name the coin" cards that picture its answer. The mix comes first. So 9 heavy
+  coins run out after 8 cards, though 12 would be possible with no "Finish the job" among them.
 
 ## Rules that must always hold
 1. Every weighing has the same number of coins on each pan, and uses only coins that we have.
@@ -25,6 +28,7 @@
 - The cases mix the three kinds evenly while they last, and are numbered easiest first. If the
   plan has enough cases for an even mix that keeps the next rule, the leader gets an even mix.
 - No question card pictures the weighing that another card asks for after the same clues.
-- If the plan has fewer cases than were asked for, the command saves those it has and says so.
+- If the plan has fewer cases than were asked for, the command saves those it has and says so. A
+  case that would break the rule above, beside the cases already chosen, doesn't count.
 - Question cards and the printed summary hold no answers.
 - A run that's cut short may leave some pictures missing, but never pictures of two riddles.

@@ -28,19 +28,36 @@ folder that have such names, and leaves the rest alone.
 It exits with 1 if the weighings can't be enough, 2 for a wrong option, and 3 if it can't write.
 
 ## What's proved
-These hold for every plan and case that the program makes, before they're drawn.
+The proofs cover every plan and case that the program makes. They stop where the drawing begins.
 - Every weighing has the same number of coins on each pan, and uses only coins that the club has.
+  The search checks each weighing for this before it uses it.
 - Whichever coin is false, the plan ends at a leaf that names it and its weight, within the allowed
   weighings. The outcomes are those of a balance whose heavier pan sinks.
-- A case's answer follows from its clues: the named coin is the only one that fits, the list has
-  exactly the suspects that fit, and the last weighing tells all of those apart.
-- When a count shows that the weighings have too few outcomes, no plan at all could succeed.
+- The riddle that goes to be drawn has the leader's coins, fault and good coin, and the number of
+  weighings and the seed if those were given. Reading the command line is only tested.
+- A case is about that same puzzle, and its answer follows from its clues: the named coin is the
+  only one that fits, the list has exactly the suspects that fit, and the last weighing tells all of
+  those apart.
+- No case has another's clues followed by the weighing that the other asks for.
+- When a count shows that the weighings have too few outcomes, no plan at all could succeed. With an
+  unknown fault and no good coin, nor could any plan for 1 or 2 coins, or any of 2 weighings for 4
+  coins. That the command refuses nothing else is only tested.
 - Nothing is saved or removed unless a riddle was made.
+- A run removes no file after it has begun to write, and writes none after a removal has failed. By
+  its first write it has made as many removals as it found old pictures. Which files count as
+  pictures, and that it removes those very ones, is only tested.
 
 ## What's only tested
 - That the search finds a plan whenever there is one, and a shortest one. All 72 puzzles are
-  compared with the textbook formula. Refusals that don't come from counting happen only up to four
-  coins, and are compared with trying every weighing.
-- That the pictures and their words match the plan. A script, which needs Python 3, reads back
-  every card of all 72 puzzles and works out the answers from what's drawn.
-- The choice of cases, the options, and which files a run replaces.
+  compared with the textbook formula, and those of up to five coins with trying every weighing.
+- The pictures and the printed summary. A script, which needs Python 3, reads back every card of all
+  72 puzzles, with one seed each. It follows the tree's lines across the page, reads the colors by
+  the legend, works out each answer from what's drawn, and checks every sentence, so a question card
+  can't hold an answer. It estimates the width of text, which depends on the reader's fonts.
+- That the kinds of case are mixed evenly and come easiest first, and that they only run out when no
+  other could be added. All 72 puzzles are tried, and the mix is compared with the best possible.
+- That a save which is cut short leaves pictures of only one riddle, with a disk error or a power
+  cut at each step, and that two runs at once don't mix their cards.
+- The options, the exit codes, and that a seed repeats its cards.
+
+Indexes and arithmetic that the compiler couldn't prove safe are checked at run time.
