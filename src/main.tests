@@ -143,6 +143,21 @@ test "a new riddle replaces the old one's cards, and nothing else" with scenario
   })
 }
 
+test "someone else's file with a card's name is kept, and so is the old riddle" with scenarios {
+  name = each("plan.svg", "case-01-answer.svg", "case-17.svg")
+  with_tool(() => {
+    expect run_command("-o club --seed 1").exit_code == 0
+    write_file("club/{name}", "<svg>Our floor plan</svg>")
+    result = run_command("-o club --seed 2")
+    expect read_file("club/{name}") == "<svg>Our floor plan</svg>"
+    expect seed_on(saved("case-06.svg")) == "1"
+    expect result == CommandResult {
+      exit_code: 3,
+      stderr: "false-coin: {name} isn't one of this command's pictures, so nothing was changed. Move it, or choose another folder.\n",
+    }
+  })
+}
+
 test "a refusal leaves the old riddle in place" with scenarios {
   with_tool(() => {
     expect run_command("-o club --seed 1").exit_code == 0
