@@ -12,6 +12,12 @@ pub fn case_answer_name(number: Int) -> Text { "case-{number.zero_pad(2)}-answer
 // Replaces the riddle that's in the folder, and leaves other files alone. The old pictures all go
 // first, so that even a run that's cut short can't leave a card beside another riddle's answer.
 pub fn save(folder: Path, pictures: [Picture]) {
+  // Nobody else's file is lost. One is only removed once it has been read and found to be ours, and
+  // `save_new` can't overwrite anything.
+  claim before io.remove(removed, _) {
+    any io.read(file, _) returned contents { file == removed and is_our_picture(contents) }
+  }
+
   // Nothing is removed once a new picture has been written, and nothing is written after a removal
   // has failed. Both are durable, so a power cut can't put them in another order.
   claim before io.remove(_, durable) { durable and io.save never called }
@@ -26,7 +32,7 @@ pub fn save(folder: Path, pictures: [Picture]) {
 
   claim before io.list_names(_) { io.lock returned _ }
   claim if succeeds { io.save.calls.size == pictures.size and io.save never failed }
-  claim never uses files except [io.make_folders, io.lock, io.list_names, io.remove, io.save]
+  claim never uses files except [files.read, io.make_folders, io.lock, io.remove, io.save_new]
 
   io.make_folders(folder)
   _lock = io.lock("{folder}/")
@@ -38,6 +44,11 @@ pub fn save(folder: Path, pictures: [Picture]) {
   }
 
   for picture in pictures { io.save("{folder}/{picture.name}", picture.svg) }
+}
+
+// Every picture that a run writes has the game's name on it, and at least one of its coins.
+fn is_our_picture(contents: [u8]) -> Bool {
+  contents.contains(">Find the False Coin") and contents.contains(`<g class="coin" transform=`)
 }
 
 fn is_picture_name(name: Str) -> Bool {
