@@ -16,6 +16,7 @@
 4. If the allowed weighings can't be enough, I'm told so and get no riddle. If they can, I get one.
 5. A detective question can be answered from its card alone, and its printed answer is right.
 6. The pictures show what really happens: the right coins on each pan, and the heavier pan down.
+7. A run never removes or overwrites a file of mine that isn't one of its pictures.
 
 ## Other rules
 - Exactly one coin is false. "No coin is false" is never a possibility.
@@ -32,3 +33,5 @@
   case that would break the rule above, beside the cases already chosen, doesn't count.
 - Question cards and the printed summary hold no answers.
 - A run that's cut short may leave some pictures missing, but never pictures of two riddles.
+- A file counts as the command's own if it has a picture's name, the game's title and a coin as the
+  command draws it. So a card that's been edited may still be replaced, unless it's renamed.

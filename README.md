@@ -22,10 +22,12 @@ shortest plan on a two-pan balance, and saves SVG cards and their answers.
 `plan.svg` asks for a plan, and `plan-answer.svg` is the complete tree of pictured weighings. Each
 `case-NN.svg` shows the results along one branch, and asks the club to round up the suspects, name
 the coin, or choose the last weighing. Its answer is in `case-NN-answer.svg`. The cases show parts
-of the plan, so hand them out after the plan card, or as hints. A run replaces all files in the
-folder that have such names, and leaves the rest alone.
+of the plan, so hand them out after the plan card, or as hints. A run replaces the earlier riddle's
+pictures in the folder, and leaves the rest alone. If something else there has such a name, it says
+so and changes nothing.
 
-It exits with 1 if the weighings can't be enough, 2 for a wrong option, and 3 if it can't write.
+It exits with 1 if the weighings can't be enough, 2 for a wrong option, and 3 if it can't save or
+print.
 
 ## What's proved
 The proofs cover every plan and case that the program makes. They stop where the drawing begins.
@@ -43,9 +45,11 @@ The proofs cover every plan and case that the program makes. They stop where the
   unknown fault and no good coin, nor could any plan for 1 or 2 coins, or any of 2 weighings for 4
   coins. That the command refuses nothing else is only tested.
 - Nothing is saved or removed unless a riddle was made.
+- A run overwrites no file, and only removes one that it has read and taken for its own picture.
+  Telling its pictures from other files is only tested.
 - A run removes no file after it has begun to write, and writes none after a removal has failed. By
-  its first write it has made as many removals as it found old pictures. Which files count as
-  pictures, and that it removes those very ones, is only tested.
+  its first write it has made as many removals as it found old pictures. That none of them is left
+  is only tested.
 
 ## What's only tested
 - That the search finds a plan whenever there is one, and a shortest one. All 72 puzzles are

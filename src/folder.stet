@@ -3,6 +3,9 @@ import io
 
 pub data Picture { name: Text, svg: Text }
 
+// Something that no run made has a picture's name.
+pub data NameTaken { name: Text }
+
 pub const plan_name = "plan.svg"
 pub const plan_answer_name = "plan-answer.svg"
 
@@ -11,6 +14,7 @@ pub fn case_answer_name(number: Int) -> Text { "case-{number.zero_pad(2)}-answer
 
 // Replaces the riddle that's in the folder, and leaves other files alone. The old pictures all go
 // first, so that even a run that's cut short can't leave a card beside another riddle's answer.
+// If something else has a picture's name, it fails with NameTaken before it changes anything.
 pub fn save(folder: Path, pictures: [Picture]) {
   // Nobody else's file is lost. One is only removed once it has been read and found to be ours, and
   // `save_new` can't overwrite anything.
@@ -20,30 +24,47 @@ pub fn save(folder: Path, pictures: [Picture]) {
 
   // Nothing is removed once a new picture has been written, and nothing is written after a removal
   // has failed. Both are durable, so a power cut can't put them in another order.
-  claim before io.remove(_, durable) { durable and io.save never called }
-  claim before io.save(_, _, durable) { durable and io.remove never failed }
+  claim before io.remove(_, durable) { durable and io.save_new never called }
+  claim before io.save_new(_, _, _) { io.remove never failed }
 
   // By the first write, there has been a removal for each picture that was in the folder.
-  claim before io.save(_, _, _) {
-    any io.list_names(_) returned names {
-      io.remove.calls.size == names.count(name => is_picture_name(name))
+  claim before io.save_new(_, _, _) {
+    any io.list(_) returned entries {
+      io.remove.calls.size == entries.count(entry => is_picture_name(entry.name))
     }
   }
 
-  claim before io.list_names(_) { io.lock returned _ }
-  claim if succeeds { io.save.calls.size == pictures.size and io.save never failed }
+  claim before io.list(_) { io.lock returned _ }
+  claim if succeeds {
+    io.save_new.calls.size == pictures.size and io.save_new never failed
+  }
+
+  claim if fails NameTaken { .. } { io.remove never called and io.save_new never called }
   claim never uses files except [files.read, io.make_folders, io.lock, io.remove, io.save_new]
 
   io.make_folders(folder)
   _lock = io.lock("{folder}/")
-  present = io.list_names(folder)
-  for index, name in present {
-    invariant io.remove.calls.size == present[..index].count(each => is_picture_name(each))
+  present = io.list(folder)
+  var earlier = List<Path>()
+  for index, entry in present {
+    invariant earlier.size == present[..index].count(each => is_picture_name(each.name))
 
-    if is_picture_name(name) { io.remove("{folder}/{name}") }
+    if not is_picture_name(entry.name) { continue }
+    file: Path = "{folder}/{entry.name}"
+    if entry.stat.kind != :file or not is_our_picture(io.read(file)) {
+      fail NameTaken { name: entry.name }
+    }
+
+    earlier.push(file)
   }
 
-  for picture in pictures { io.save("{folder}/{picture.name}", picture.svg) }
+  for index, file in earlier {
+    invariant io.remove.calls.size == index
+
+    io.remove(file)
+  }
+
+  for picture in pictures { io.save_new("{folder}/{picture.name}", picture.svg) }
 }
 
 // Every picture that a run writes has the game's name on it, and at least one of its coins.

@@ -1,12 +1,15 @@
+import file_details
 import system { FakeDisk }
 
 with Fs, Disk, FileInfo, FileControl = FakeDisk.new()
 
-// Returns the pictures of a riddle with this many cases. Each holds just the riddle's name.
+// Returns the pictures of a riddle with this many cases. Each holds just the riddle's name, and
+// what marks it as ours.
 fn riddle_named(riddle: Str, cases: Int) -> List<Picture> {
   var names: List<Text> = [plan_name, plan_answer_name]
   for number in 1..=cases { names.extend([case_name(number), case_answer_name(number)]) }
-  names.map(name => Picture { name, svg: riddle })
+  svg = "<text>Find the False Coin, {riddle}</text><g class=\"coin\" transform=\"scale(1)\"/>"
+  names.map(name => Picture { name, svg })
 }
 
 // Returns what a visitor sees in the folder, which leaves out the hidden file of an unfinished
@@ -62,4 +65,36 @@ test "nothing is written if an old picture can't be removed" {
   expect save("club", riddle_named("later", 0)) fails io.Error { reason: :denied, .. }
   Fs.denied = []
   expect is_part_of(earlier)
+}
+
+test "nothing changes if someone else's file has a picture's name" {
+  earlier = riddle_named("earlier", 2)
+  save("club", earlier)
+  name = each(riddle_named("any", 3)).name
+  io.save(
+    "club/{name}",
+    each(
+      "",
+      "<svg><text>Find the False Coin</text><text>Thursday, room 4</text></svg>",
+      `<svg><g class="coin" transform="scale(2)"/></svg>`,
+    ),
+  )
+
+  before = in_folder()
+  expect save("club", riddle_named("later", 1)) fails NameTaken { name }
+  expect in_folder() == before
+}
+
+test "a folder or a link that has a picture's name is kept" {
+  save("club", riddle_named("earlier", 1))
+  taken: Path = "club/case-02.svg"
+  if each(false, true) {
+    io.make_folders(taken)
+  } else {
+    file_details.make_symlink(each("plan.svg", "nowhere"), taken)
+  }
+
+  before = io.list("club")
+  expect save("club", riddle_named("later", 0)) fails NameTaken { name: "case-02.svg" }
+  expect io.list("club") == before
 }

@@ -7,7 +7,7 @@ import system
 import ./cards
 import ./deal { CaseCount, choose_cases }
 import ./detective { Case }
-import ./folder { Picture }
+import ./folder { NameTaken, Picture }
 import ./puzzle { CoinCount, Fault, Puzzle }
 import ./riddle { Refusal, Riddle, WeighingCount }
 import ./tree
@@ -115,6 +115,10 @@ fn main() -> u8 {
   run(options) catch failure {
     return match failure {
       Refusal(refusal) => io.report(1, "false-coin: {system.unquoted_line(refusal.explanation())}")
+      NameTaken(taken) => io.report(
+        3,
+        "false-coin: {taken.name} isn't one of this command's pictures, so nothing was changed. Move it, or choose another folder.",
+      )
       io.Error(e) => io.report(3, "false-coin: {e}")
     }
   }
