@@ -5,6 +5,22 @@ from collections import namedtuple
 
 SVG = "{http://www.w3.org/2000/svg}"
 
+# The widths of Helvetica's letters, in thousandths of its size. Arial and Liberation Sans share them.
+LETTERS_BY_WIDTH = {
+    "normal": {
+        222: "ijl", 278: " ,.:ftI", 333: "-r", 500: "cksvxyzJ", 556: "–0123456789abdeghnopquL", 611: "FTZ",
+        667: "ABEKPSVXY", 722: "wCDHNRU", 778: "GOQ", 833: "mM", 944: "W",
+    },
+    "bold": {
+        278: " ,.ijlI", 333: ":-ft", 389: "r", 500: "z", 556: "–0123456789aceksvxyJ", 611: "bdghnopquFLTZ?",
+        667: "EPSVXY", 722: "ABCDHKNRU", 778: "wGOQ", 833: "M", 889: "m", 944: "W",
+    },
+}
+WIDTHS = {
+    (weight, letter): width / 1000
+    for weight, groups in LETTERS_BY_WIDTH.items() for width, letters in groups.items() for letter in letters
+}
+
 Point = namedtuple("Point", "x y")
 
 
@@ -82,9 +98,8 @@ def area(element):
     if element.tag == SVG + "circle":
         return Area(x, y, x, y).grown(number(element, "r") * scale)
     if element.tag == SVG + "text":
-        # The true width depends on the reader's font, so this is an estimate.
         size = number(element, "font-size") * scale
-        width = 0.45 * size * len(element.text)
+        width = size * sum(WIDTHS[element.get("font-weight"), letter] for letter in element.text)
         left = x - width * {"start": 0, "middle": 0.5, "end": 1}[element.get("text-anchor")]
         return Area(left, y - 0.75 * size, left + width, y + 0.2 * size)
     return Area(x, y, x + number(element, "width") * scale, y + number(element, "height") * scale)

@@ -411,3 +411,4 @@ def check_puzzle(puzzle, seed):
 every_puzzle = product(range(1, 13), FAULTS, [False, True])
 for seed, choices in enumerate(every_puzzle):
     check_puzzle(Puzzle(*choices), seed)
+    check_puzzle(Puzzle(*choices), -2 ** 63 + seed)  # No seed takes more room on a card than these.
