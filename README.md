@@ -55,9 +55,9 @@ The proofs cover every plan and case that the program makes. They stop where the
 - That the search finds a plan whenever there is one, and a shortest one. All 72 puzzles are
   compared with the textbook formula, and those of up to five coins with trying every weighing.
 - The pictures and the printed summary. A script, which needs Python 3, reads back every card of all
-  72 puzzles, with one seed each. It follows the tree's lines across the page, reads the colors by
+  72 puzzles, with two seeds each. It follows the tree's lines across the page, reads the colors by
   the legend, works out each answer from what's drawn, and checks every sentence, so a question card
-  can't hold an answer. It estimates the width of text, which depends on the reader's fonts.
+  can't hold an answer. It measures text as Helvetica or Arial, and other fonts may be wider.
 - That the kinds of case are mixed evenly and come easiest first, and that they only run out when no
   other could be added. All 72 puzzles are tried, and the mix is compared with the best possible.
 - That a save which is cut short leaves pictures of only one riddle, with a disk error or a power

@@ -11,7 +11,7 @@ import ./wording
 
 const margin = 40
 const header_height = 168
-const least_width = 840  // This leaves room for the header of a small tree.
+const least_width = 880  // This leaves room for the title and the longest seed above a small tree.
 
 // A weighing's box is a little shorter than the three leaves that may follow it.
 const leaf_height = 58
