@@ -58,6 +58,11 @@ fn run(options: Options) {
       and (options.seed is none or options.seed == drawn.seed)
   }
 
+  // The cases that are drawn are those that were dealt from that same riddle.
+  claim before pictures(drawn, shown) {
+    any choose_cases(dealt_from, _) returned dealt { dealt_from == drawn and dealt == shown }
+  }
+
   puzzle = Puzzle { coins: options.coins, fault: options.fault, has_good_coin: options.good_coin }
   riddle = Riddle(puzzle, options.weighings, options.seed else Random.below(fresh_seeds))
   cases = choose_cases(riddle, options.cases)
