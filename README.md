@@ -26,6 +26,10 @@ of the plan, so hand them out after the plan card, or as hints. A run replaces t
 pictures in the folder, and leaves the rest alone. If something else there has such a name, it says
 so and changes nothing.
 
+To get the same cards again, give their seed and the same options as before. That includes
+`--cases`: with another number, the cases are numbered differently, so the new answers won't match
+cards that are already printed.
+
 It exits with 1 if the weighings can't be enough, 2 for a wrong option, and 3 if it can't save or
 print.
 

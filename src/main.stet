@@ -24,7 +24,7 @@ data Options {
   good_coin: Bool,            // allow one more coin, which is known to be good
   weighings: WeighingCount?,  // how many weighings to allow (default: the fewest that are enough)
   cases: CaseCount = 6,       // how many detective cards to make
-  seed: Int?,                 // repeat the riddle that has this seed on its cards
+  seed: Int?,                 // repeat the cards that have this seed, if the other options match
 }
 
 Options is cli.Cli {
