@@ -7,6 +7,16 @@
 - **When many cases are asked for, does the mix or the number matter more?** Each "Finish the job"
   card rules out the "Name the coin" cards that picture its answer. The mix comes first. So 9 heavy
   coins run out after 8 cards, though 12 would be possible with no "Finish the job" among them.
+  It can happen with the default 6 cases too: 5 heavy coins give 6 cards for most seeds, and run out
+  after 5 for about one in eight, such as seed 0.
+- **Should the seed alone be enough to repeat a card?** It takes the same `--cases` too, and no card
+  says what that was. With seed 5, case 3 of 6 and case 3 of 8 are different questions, and both say
+  "Case 3" and "Seed 5". Cards could say "Case 3 of 6", or keep their numbers as more are added,
+  though they then wouldn't come easiest first.
+- **May a card picture a weighing that would also finish another card's job?** It's only ruled out
+  after the same clues. With `--coins 3 --seed 1`, cases 3 and 4 picture 1 against 3, which also
+  answers cases 5 and 6. About two in five default deals have such a pair. Ruling it out would leave
+  small puzzles with fewer cards.
 
 ## Rules that must always hold
 1. Every weighing has the same number of coins on each pan, and uses only coins that we have.
@@ -31,7 +41,8 @@
 - No question card pictures the weighing that another card asks for after the same clues.
 - If the plan has fewer cases than were asked for, the command saves those it has and says so. A
   case that would break the rule above, beside the cases already chosen, doesn't count.
-- Question cards and the printed summary hold no answers.
-- A run that's cut short may leave some pictures missing, but never pictures of two riddles.
+- Question cards and the printed summary hold no answers, except that a lone coin is said to be false.
+- A run that's cut short may leave some pictures missing, but never pictures of two riddles. The
+  earlier riddle isn't put back, and a run that's killed may leave a hidden `.saving~` file.
 - A file counts as the command's own if it has a picture's name, the game's title and a coin as the
   command draws it. So a card that's been edited may still be replaced, unless it's renamed.

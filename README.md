@@ -43,11 +43,12 @@ The proofs cover every plan and case that the program makes. They stop where the
   weighings and the seed if those were given. Reading the command line is only tested.
 - A case is about that same puzzle, and its answer follows from its clues: the named coin is the
   only one that fits, the list has exactly the suspects that fit, and the last weighing tells all of
-  those apart.
+  those apart. That every case's clues can really happen is only tested.
 - No case has another's clues followed by the weighing that the other asks for.
 - When a count shows that the weighings have too few outcomes, no plan at all could succeed. With an
   unknown fault and no good coin, nor could any plan for 1 or 2 coins, or any of 2 weighings for 4
-  coins. That the command refuses nothing else is only tested.
+  coins. That the command refuses nothing else, and the number that it says it would take, are only
+  tested.
 - Nothing is saved or removed unless a riddle was made.
 - A run overwrites no file, and only removes one that it has read and taken for its own picture.
   Telling its pictures from other files is only tested.
@@ -61,7 +62,7 @@ The proofs cover every plan and case that the program makes. They stop where the
 - The pictures and the printed summary. A script, which needs Python 3, reads back every card of all
   72 puzzles, with two seeds each. It follows the tree's lines across the page, reads the colors by
   the legend, works out each answer from what's drawn, and checks every sentence, so a question card
-  can't hold an answer. It measures text as Helvetica or Arial, and other fonts may be wider.
+  can't hold its answer. It measures text as Helvetica or Arial, and other fonts may be wider.
 - That the kinds of case are mixed evenly and come easiest first, and that they only run out when no
   other could be added. All 72 puzzles are tried, and the mix is compared with the best possible.
 - That a save which is cut short leaves pictures of only one riddle, with a disk error or a power
