@@ -1,4 +1,7 @@
+import crc
+import ./balance { Weighing }
 import ./helpers { every_puzzle }
+import ./plan { Plan }
 import ./puzzle { Puzzle }
 
 fn dozen(seed: Int) -> Riddle { Riddle(Puzzle { coins: 12, fault: :unknown }, none, seed) }
@@ -106,4 +109,36 @@ test "an early choice doesn't use up the cases that an even mix needs" {
   seed = each(0..8)
   expect tally(choose_cases(Riddle(Puzzle { coins: 9, fault: :heavy }, none, seed), 6)) == [2, 2, 2]
   expect tally(choose_cases(Riddle(Puzzle { coins: 4, fault: :heavy }, none, seed), 3)) == [1, 1, 1]
+}
+
+fn pans_text(weighing: Weighing) -> Text {
+  "{weighing.coins_on(:left)} against {weighing.coins_on(:right)}"
+}
+
+// The weighings decide a plan's leaves, and the clues and the kind decide a case's answer.
+fn plan_text(plan: Plan) -> Text {
+  :weigh(weighing, ..) = plan else return "done"
+  "{pans_text(weighing)} ({plan.branches().map(((_, rest)) => plan_text(rest)).join("; ")})"
+}
+
+fn case_text(case: Case) -> Text {
+  clues = case.clues.map(clue => "{pans_text(clue.weighing)} {Int(clue.outcome)}")
+  "{clues.join("; ")}: {difficulty(case.task)}"
+}
+
+// Cards are in print, so these checksums must never change.
+test "a seed still gives the plans and cases that it always has" {
+  set_time_limit(120s)
+  (seed, expected) =
+    each((0, 1664480267), (5, 2679984118), (99_999, 2977507783), (Int.min_value(), 1149821361))
+  var checksum: u32 = 0
+  for puzzle in every_puzzle() {
+    riddle = Riddle(puzzle, none, seed) catch :nothing_to_compare { continue }
+    checksum = crc.crc32(checksum, plan_text(riddle.plan))
+    for count in [1, 3, 6, 8, 20, Int.max_value()] {
+      for case in choose_cases(riddle, count) { checksum = crc.crc32(checksum, case_text(case)) }
+    }
+  }
+
+  expect checksum == expected
 }

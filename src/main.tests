@@ -143,6 +143,19 @@ test "a new riddle replaces the old one's cards, and nothing else" with scenario
   })
 }
 
+// An earlier version wrote these, with `--coins 2 --fault heavy --cases 1 --seed 5`.
+const earlier_pictures = embed "samples/earlier/"
+
+test "a folder that an earlier version wrote is replaced" with scenarios {
+  with_tool(() => {
+    for (name, contents) in earlier_pictures { write_file("club/{name}", contents) }
+    expect saved("case-01.svg").contains(">Seed 5<")
+    expect run_command("-o club --cases 0").exit_code == 0
+    expect saved(each("plan.svg", "plan-answer.svg")).contains(">These 12 coins ")
+    expect read_file("club/case-01.svg") is none and read_file("club/case-01-answer.svg") is none
+  })
+}
+
 test "someone else's file with a card's name is kept, and so is the old riddle" with scenarios {
   name = each("plan.svg", "case-01-answer.svg", "case-17.svg")
   with_tool(() => {
