@@ -100,6 +100,24 @@ test "each run picks a fresh seed, and the one on the cards repeats them" with s
   })
 }
 
+// Returns the options that a picture says to type.
+fn options_on(picture: Str) -> Text {
+  after = picture.cut_text(">Make again with: ").1 else panic("it doesn't say how to make it again")
+  after.cut('<').0
+}
+
+test "a printed card says how to get its own answer back" with scenarios {
+  with_tool(() => {
+    expect run_command("--out club --seed 5 --cases 8").exit_code == 0
+    printed = saved("case-03.svg")
+    expect run_command("--out club --seed 6").exit_code == 0
+
+    expect run_command("--out club {options_on(printed)}").exit_code == 0
+    expect saved("case-03.svg") == printed
+    expect saved("case-03-answer.svg").contains(">Coins 10, 11 may be heavy. Coin 9 may be light.<")
+  })
+}
+
 test "by default there are six cases, of a dozen coins with an unknown fault" with scenarios {
   with_tool(() => {
     result = run_command("-o club --seed 1")
