@@ -111,6 +111,19 @@ test "an early choice doesn't use up the cases that an even mix needs" {
   expect tally(choose_cases(Riddle(Puzzle { coins: 4, fault: :heavy }, none, seed), 3)) == [1, 1, 1]
 }
 
+// A card gives the number of cases that were made, and not the number that was asked for.
+test "in every puzzle, asking for as many cases as it ran out after gives the same ones" (
+  seed: Int,
+) {
+  set_time_limit(120s)
+  for puzzle in every_puzzle() {
+    riddle = Riddle(puzzle, none, seed) catch :nothing_to_compare { continue }
+    dealt = choose_cases(riddle, Int.max_value())
+    expect choose_cases(riddle, dealt.size) == dealt
+    expect choose_cases(riddle, dealt.size + 1) == dealt
+  }
+}
+
 fn pans_text(weighing: Weighing) -> Text {
   "{weighing.coins_on(:left)} against {weighing.coins_on(:right)}"
 }

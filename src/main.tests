@@ -118,6 +118,49 @@ test "a printed card says how to get its own answer back" with scenarios {
   })
 }
 
+// Returns the pictures in a folder, by name. No plan gives more than 78 cases.
+fn pictures_in(place: Str) -> Map<Text, Text> {
+  var names: List<Text> = [folder.plan_name, folder.plan_answer_name], found = Map<Text, Text>()
+  for number in 1..=78 {
+    names.extend([folder.case_name(number), folder.case_answer_name(number)])
+  }
+
+  for name in names {
+    if read_file("{place}/{name}") is some(picture) { found[name] = picture }
+  }
+
+  found
+}
+
+fn option(name: Str, value: Int?) -> Text { value.map(number => " {name} {number}") else "" }
+
+test "whatever was typed, every picture has the summary's last line, which makes them all again" (
+  puzzle: Puzzle,
+  weighings: WeighingCount?,
+  cases: CaseCount?,
+  seed: Int?,
+) with scenarios {
+  set_time_limit(120s)
+  var typed = "-c {puzzle.coins} -f {puzzle.fault.name}"
+  if puzzle.has_good_coin { typed.add(" -g") }
+  typed.add(option("-w", weighings) + option("-n", cases) + option("--seed", seed))
+  with_tool(() => {
+    first = run_command("-o club {typed}")
+    if first.exit_code == 1 {
+      expect first.stdout == "" and not first.stderr.contains("Make again")
+      return
+    }
+
+    made = pictures_in("club")
+    options = options_on(saved("plan.svg"))
+    expect made.all((_, picture) => options_on(picture) == options)
+    expect first.stdout.ends_with("\nMake again with: {options}\n")
+
+    expect run_command("-o again {options}").exit_code == 0
+    expect pictures_in("again") == made
+  })
+}
+
 test "by default there are six cases, of a dozen coins with an unknown fault" with scenarios {
   with_tool(() => {
     result = run_command("-o club --seed 1")

@@ -43,6 +43,9 @@ class Puzzle:
     def question(self, allowed):
         return f"Make a plan that always finds {self.goal} in at most {weighings(allowed)}."
 
+    def small_print(self, allowed, cases, seed):
+        return f"Make again with: {' '.join(self.options)} --weighings {allowed} --cases {cases} --seed {seed}"
+
 
 def read_balance(parent, at_hand):
     """Returns the coins on the two pans, and the tilt that's drawn."""
@@ -156,12 +159,9 @@ def weighings(count):
     return counted(count, "weighing", "weighings")
 
 
-def check_words(picture, puzzle, seed, title, sentences):
-    """The picture states the puzzle, and says nothing else but the title and these sentences."""
-    if children(picture, "tree"):
-        header = [title, f"Find the False Coin, seed {seed}", puzzle.setting]
-    else:
-        header = [title, "Find the False Coin", puzzle.setting, f"Seed {seed}"]
+def check_words(picture, puzzle, small_print, title, sentences):
+    """The picture states the puzzle and its small print, and nothing else but the title and these sentences."""
+    header = [title, "Find the False Coin", puzzle.setting, small_print]
     assert picture.find(SVG + "title").text == title
     assert prose(picture) == header + sentences, prose(picture)
 
@@ -248,17 +248,19 @@ def check_subtree(tree, node, suspects, puzzle, number):
     )
 
 
-def check_plan_answer(answer, puzzle, seed):
+def check_tree(answer, puzzle):
     """Returns the most weighings that the tree takes."""
     tree = Tree(answer)
-    depth = check_subtree(tree, tree.root, puzzle.suspects, puzzle, 1)
-    check_words(answer, puzzle, seed, f"Answer: a plan with {weighings(depth)}", [])
-    return depth
+    return check_subtree(tree, tree.root, puzzle.suspects, puzzle, 1)
 
 
-def check_plan_card(card, puzzle, seed, allowed):
+def check_plan_answer(answer, puzzle, small_print, needed):
+    check_words(answer, puzzle, small_print, f"Answer: a plan with {weighings(needed)}", [])
+
+
+def check_plan_card(card, puzzle, small_print, allowed):
     check_coins_look_alike(card)
-    check_words(card, puzzle, seed, "Make a plan", [
+    check_words(card, puzzle, small_print, "Make a plan", [
         puzzle.question(allowed),
         "Put the same number of coins on each pan. You may choose each weighing after seeing the last "
         "one, so say what you would do if the left pan sinks, if the pans stay level, and if the right "
@@ -275,7 +277,7 @@ def read_slots(picture):
     return slots
 
 
-def check_case(card, answer, puzzle, seed, number, legend):
+def check_case(card, answer, puzzle, small_print, number, legend):
     """Solves the question card, compares the answer card with that, and returns the case's kind."""
     check_coins_look_alike(card)
     kind = prose(card)[0].removeprefix(f"Case {number}: ")
@@ -317,8 +319,8 @@ def check_case(card, answer, puzzle, seed, number, legend):
         check_colors(last, suspects, legend)
         solution = finishing_words(last, suspects, puzzle)
 
-    check_words(card, puzzle, seed, f"Case {number}: {kind}", [question, hint])
-    check_words(answer, puzzle, seed, f"Answer to case {number}", solution)
+    check_words(card, puzzle, small_print, f"Case {number}: {kind}", [question, hint])
+    check_words(answer, puzzle, small_print, f"Answer to case {number}", solution)
     return kind
 
 
@@ -347,6 +349,14 @@ def contents(folder):
     return {file.name: file.read_bytes() for file in folder.iterdir()}
 
 
+def check_made_again(folder, picture):
+    """Typing what a picture says makes the whole set again, in another folder."""
+    [options] = [words.removeprefix("Make again with: ") for words in lines(picture) if "Make again" in words]
+    again = Path("again")
+    subprocess.run([os.environ["PROGRAM"], "--out", again, *options.split()], capture_output=True, check=True)
+    assert contents(again) == contents(folder), options
+
+
 def check_allowances(folder, puzzle, seed, needed):
     """Runs again, over the riddle in `folder`, with too few weighings and then with enough."""
     before = contents(folder)
@@ -363,10 +373,19 @@ def check_allowances(folder, puzzle, seed, needed):
     for allowed in needed, needed + 1, 2 ** 63 - 1:
         run = run_program(folder, puzzle, seed, "--weighings", allowed, "--cases", 0)
         assert run.returncode == 0 and puzzle.question(allowed) in run.stdout.splitlines()
-        check_plan_card(load(folder / "plan.svg"), puzzle, seed, allowed)
+        small_print = puzzle.small_print(allowed, 0, seed)
+        assert run.stdout.splitlines()[-1] == small_print
+        card, answer = load(folder / "plan.svg"), load(folder / "plan-answer.svg")
+        check_plan_card(card, puzzle, small_print, allowed)
+        check_layout(card)
+        check_layout(answer)
+        check_made_again(folder, answer)
         after = contents(folder)
         assert set(after) == {"plan.svg", "plan-answer.svg"}, "an earlier run's cards were left"
-        assert after["plan-answer.svg"] == before["plan-answer.svg"]
+
+        # Only the tree's small print changes.
+        earlier = re.sub(b"Make again with: [^<]*", small_print.encode(), before["plan-answer.svg"])
+        assert after["plan-answer.svg"] == earlier
 
 
 def check_puzzle(puzzle, seed):
@@ -385,13 +404,17 @@ def check_puzzle(puzzle, seed):
         assert rows == ([] if name == "plan-answer" else [puzzle.at_hand])
 
     legend = read_legend(pictures["plan-answer"])
-    needed = check_plan_answer(pictures.pop("plan-answer"), puzzle, seed)
-    check_plan_card(pictures.pop("plan"), puzzle, seed, needed)
+    needed = check_tree(pictures["plan-answer"], puzzle)
+    count = (len(pictures) - 2) // 2
+    small_print = puzzle.small_print(needed, count, seed)
+    check_made_again(folder, pictures["plan"])
+    check_plan_answer(pictures.pop("plan-answer"), puzzle, small_print, needed)
+    check_plan_card(pictures.pop("plan"), puzzle, small_print, needed)
     kinds = []
     while pictures:
         number = len(kinds) + 1
         card, answer = pictures.pop(f"case-{number:02}"), pictures.pop(f"case-{number:02}-answer")
-        kinds.append(check_case(card, answer, puzzle, seed, number, legend))
+        kinds.append(check_case(card, answer, puzzle, small_print, number, legend))
     assert bool(kinds) == (len(puzzle.suspects) > 1)
 
     assert run.stdout.splitlines() == [
@@ -403,6 +426,7 @@ def check_puzzle(puzzle, seed):
         *(f"  case-{index + 1:02}.svg  {kind}" for index, kind in enumerate(kinds)),
         "Each card's answer is beside it, in NAME-answer.svg.",
         f"The plan ran out of detective cases after {len(kinds)}.",
+        small_print,
     ], run.stdout
 
     check_allowances(folder, puzzle, seed, needed)
