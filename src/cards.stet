@@ -20,8 +20,8 @@ const answer_color = "#8a3b2a"
 // A case's weighings stand side by side. Three are enough for a dozen coins, and that many fit.
 const slot_width = 256
 
-pub fn plan_card(riddle: Riddle) -> Text {
-  card(riddle, "Make a plan", question_color, [
+pub fn plan_card(riddle: Riddle, case_count: Size) -> Text {
+  card(riddle, case_count, "Make a plan", question_color, [
     drawing.coin_row(riddle.puzzle.coins_at_hand(), Point { x: middle, y: 204 }, none, scale: 1.6),
     drawing.scales(Weighing {}, :level, Point { x: middle, y: 366 }, none, scale: 1.9),
     headline(wording.plan_question(riddle), y: 424),
@@ -29,7 +29,7 @@ pub fn plan_card(riddle: Riddle) -> Text {
   ])
 }
 
-pub fn case_card(riddle: Riddle, case: Case, number: Int) -> Text {
+pub fn case_card(riddle: Riddle, case: Case, number: Int, case_count: Size) -> Text {
   var slots = case.clues.map(
     clue => slot(clue.weighing, clue.outcome, none, wording.outcome(clue.outcome), [])
   )
@@ -37,7 +37,7 @@ pub fn case_card(riddle: Riddle, case: Case, number: Int) -> Text {
     slots.push(slot(Weighing {}, :level, none, "your choice", []))
   }
 
-  card(riddle, "Case {number}: {wording.case_title(case.task)}", question_color, [
+  card(riddle, case_count, "Case {number}: {wording.case_title(case.task)}", question_color, [
     side_by_side(slots),
     headline(wording.case_question(case), y: 396),
     remark(wording.case_hint(case.task), y: 470),
@@ -46,7 +46,7 @@ pub fn case_card(riddle: Riddle, case: Case, number: Int) -> Text {
 }
 
 // Shows the same weighings again, with the suspects that each one leaves.
-pub fn answer_card(riddle: Riddle, case: Case, number: Int) -> Text {
+pub fn answer_card(riddle: Riddle, case: Case, number: Int, case_count: Size) -> Text {
   var slots = List<Html>()
   for index, clue in case.clues {
     before = case.suspects_after(index)
@@ -59,7 +59,7 @@ pub fn answer_card(riddle: Riddle, case: Case, number: Int) -> Text {
     slots.push(slot(last, :level, remaining, "one way to finish", []))
   }
 
-  card(riddle, "Answer to case {number}", answer_color, [
+  card(riddle, case_count, "Answer to case {number}", answer_color, [
     side_by_side(slots),
     headline(wording.case_answer(case.task), y: 414),
     remark(wording.case_reason(case), y: 444),
@@ -117,8 +117,8 @@ fn remark(words: Str, y: Int) -> Html {
   svg.paragraph(words, Point { x: margin, y }, text_width, Style { size: 16, color: svg.faint })
 }
 
-// Every card states the whole puzzle, so that it can be handed out alone.
-fn card(riddle: Riddle, title: Str, color: Str, body: [Html]) -> Text {
+// Every card states the whole puzzle, so that it can be handed out alone, and how to make it again.
+fn card(riddle: Riddle, case_count: Size, title: Str, color: Str, body: [Html]) -> Text {
   frame: Html = """
     <rect x="16" y="16" width="{width - 32}" height="{height - 32}" rx="14" fill="none" stroke="{color}" stroke-width="3"/>
     <path d="M16 84 V30 q0 -14 14 -14 H{width - 30} q14 0 14 14 V84 Z" fill="{color}"/>
@@ -141,7 +141,7 @@ fn card(riddle: Riddle, title: Str, color: Str, body: [Html]) -> Text {
       size: 17,
     }),
     svg.text(
-      "Seed {riddle.seed}",
+      wording.make_again(riddle, case_count),
       Point { x: width - 32, y: height - 27 },
       Style { size: 11, color: svg.faint, anchor: :end },
     ),

@@ -72,20 +72,20 @@ fn run(options: Options) {
 
 fn pictures(riddle: Riddle, cases: [Case]) -> List<Picture> {
   var made: List<Picture> = [
-    Picture { name: folder.plan_name, svg: cards.plan_card(riddle) },
-    Picture { name: folder.plan_answer_name, svg: tree.picture(riddle) },
+    Picture { name: folder.plan_name, svg: cards.plan_card(riddle, cases.size) },
+    Picture { name: folder.plan_answer_name, svg: tree.picture(riddle, cases.size) },
   ]
 
   for index, case in cases {
     number = index + 1
     made.push(Picture {
       name: folder.case_name(number),
-      svg: cards.case_card(riddle, case, number),
+      svg: cards.case_card(riddle, case, number, cases.size),
     })
 
     made.push(Picture {
       name: folder.case_answer_name(number),
-      svg: cards.answer_card(riddle, case, number),
+      svg: cards.answer_card(riddle, case, number, cases.size),
     })
   }
 
@@ -112,6 +112,7 @@ fn summary(riddle: Riddle, cases: [Case], options: Options) -> Text {
     text.add("The plan ran out of detective cases after {cases.size}.\n")
   }
 
+  text.add("{wording.make_again(riddle, cases.size)}\n")
   text
 }
 

@@ -23,6 +23,7 @@ test "the riddle is printed, and its cards and answers are saved" with scenarios
             case-02.svg  Name the coin
             case-03.svg  Finish the job
           Each card's answer is beside it, in NAME-answer.svg.
+          Make again with: --coins 9 --fault light --good-coin --weighings 2 --cases 3 --seed 7
 
           """,
       }
@@ -36,8 +37,9 @@ test "the riddle is printed, and its cards and answers are saved" with scenarios
 
 test "a small plan says that it ran out of cases" with scenarios {
   with_tool(() => {
-    expect run_command("-o club -c 3 -f heavy").stdout
-      .ends_with("ran out of detective cases after 3.\n")
+    expect run_command("-o club -c 3 -f heavy").stdout.contains(
+      "ran out of detective cases after 3.\nMake again with: --coins 3 --fault heavy --weighings 1 --cases 3 --seed "
+    )
     expect read_file("club/case-04.svg") is none
   })
 }
@@ -80,9 +82,14 @@ test "the card allows what the leader allowed, and the tree is still a shortest 
   })
 }
 
-fn seed_on(card: Str) -> Text {
-  after = card.cut_text(">Seed ").1 else panic("every card has a seed")
+// Returns the options that a picture says to type.
+fn options_on(picture: Str) -> Text {
+  after = picture.cut_text(">Make again with: ").1 else panic("it doesn't say how to make it again")
   after.cut('<').0
+}
+
+fn seed_on(card: Str) -> Text {
+  options_on(card).cut_text(" --seed ").1 else panic("every card has a seed")
 }
 
 test "each run picks a fresh seed, and the one on the cards repeats them" with scenarios {
@@ -98,12 +105,6 @@ test "each run picks a fresh seed, and the one on the cards repeats them" with s
     expect run_command("-o club -n 1 --seed {seed}") == first
     expect names.map(name => saved(name)) == cards
   })
-}
-
-// Returns the options that a picture says to type.
-fn options_on(picture: Str) -> Text {
-  after = picture.cut_text(">Make again with: ").1 else panic("it doesn't say how to make it again")
-  after.cut('<').0
 }
 
 test "a printed card says how to get its own answer back" with scenarios {
@@ -161,6 +162,161 @@ test "whatever was typed, every picture has the summary's last line, which makes
   })
 }
 
+// Runs the command, which must print `summary` and put its last line on every picture.
+fn expect_made(place: Str, options: Str, summary: Str) {
+  expect run_command("--out {place} {options}") == CommandResult { stdout: summary }
+  last_line = summary.lines().last() else panic("a summary has lines")
+  made = pictures_in(place)
+  expect made.size == 2 + 2 * summary.count("  case-")
+  expect made.all((_, picture) => picture.count(">{last_line}<") == 1)
+}
+
+test "the line has all five options, and tells eight cases from the default six" with scenarios {
+  with_tool(() => {
+    expect_made(
+      "cards",
+      "--seed 5 --cases 8",
+      """
+          These 12 coins look alike, but exactly one is false. It is a little heavier or lighter than a true coin, and nobody knows which.
+          Make a plan that always finds the false coin, and tells whether it is heavy or light, in at most 3 weighings.
+
+          Saved in cards, with seed 5:
+            plan.svg     Make a plan
+            case-01.svg  Round up the suspects
+            case-02.svg  Round up the suspects
+            case-03.svg  Round up the suspects
+            case-04.svg  Name the coin
+            case-05.svg  Name the coin
+            case-06.svg  Name the coin
+            case-07.svg  Finish the job
+            case-08.svg  Finish the job
+          Each card's answer is beside it, in NAME-answer.svg.
+          Make again with: --coins 12 --fault unknown --weighings 3 --cases 8 --seed 5
+
+          """,
+    )
+
+    expect_made(
+      "cards",
+      "--seed 5",
+      """
+          These 12 coins look alike, but exactly one is false. It is a little heavier or lighter than a true coin, and nobody knows which.
+          Make a plan that always finds the false coin, and tells whether it is heavy or light, in at most 3 weighings.
+
+          Saved in cards, with seed 5:
+            plan.svg     Make a plan
+            case-01.svg  Round up the suspects
+            case-02.svg  Round up the suspects
+            case-03.svg  Name the coin
+            case-04.svg  Name the coin
+            case-05.svg  Finish the job
+            case-06.svg  Finish the job
+          Each card's answer is beside it, in NAME-answer.svg.
+          Make again with: --coins 12 --fault unknown --weighings 3 --cases 6 --seed 5
+
+          """,
+    )
+  })
+}
+
+test "when the cases run out, the line gives the number that were made" with scenarios {
+  with_tool(() => {
+    expect_made(
+      "five",
+      "-c 5 -f heavy --seed 0",
+      """
+          These 5 coins look alike, but exactly one is false. It is a little heavier than a true coin.
+          Make a plan that always finds the false coin in at most 2 weighings.
+
+          Saved in five, with seed 0:
+            plan.svg     Make a plan
+            case-01.svg  Round up the suspects
+            case-02.svg  Round up the suspects
+            case-03.svg  Name the coin
+            case-04.svg  Finish the job
+            case-05.svg  Finish the job
+          Each card's answer is beside it, in NAME-answer.svg.
+          The plan ran out of detective cases after 5.
+          Make again with: --coins 5 --fault heavy --weighings 2 --cases 5 --seed 0
+
+          """,
+    )
+
+    expect_made(
+      "again",
+      "--coins 5 --fault heavy --weighings 2 --cases 5 --seed 0",
+      """
+          These 5 coins look alike, but exactly one is false. It is a little heavier than a true coin.
+          Make a plan that always finds the false coin in at most 2 weighings.
+
+          Saved in again, with seed 0:
+            plan.svg     Make a plan
+            case-01.svg  Round up the suspects
+            case-02.svg  Round up the suspects
+            case-03.svg  Name the coin
+            case-04.svg  Finish the job
+            case-05.svg  Finish the job
+          Each card's answer is beside it, in NAME-answer.svg.
+          Make again with: --coins 5 --fault heavy --weighings 2 --cases 5 --seed 0
+
+          """,
+    )
+
+    expect pictures_in("again") == pictures_in("five")
+  })
+}
+
+test "the line has the good coin, the weighings that are allowed and a negative seed"
+    with scenarios {
+  with_tool(() => {
+    expect_made(
+      "four",
+      "--seed -7 -n 3 -w 5 -g -c 4",
+      """
+          These 4 coins look alike, but exactly one is false. It is a little heavier or lighter than a true coin, and nobody knows which. You also have coin G, which is known to be good.
+          Make a plan that always finds the false coin, and tells whether it is heavy or light, in at most 5 weighings.
+
+          Saved in four, with seed -7:
+            plan.svg     Make a plan
+            case-01.svg  Round up the suspects
+            case-02.svg  Name the coin
+            case-03.svg  Finish the job
+          Each card's answer is beside it, in NAME-answer.svg.
+          Make again with: --coins 4 --fault unknown --good-coin --weighings 5 --cases 3 --seed -7
+
+          """,
+    )
+  })
+}
+
+test "one coin's line has no weighings and no cases, and its seed has no commas" with scenarios {
+  with_tool(() => {
+    expect_made(
+      "one",
+      "-c 1 -f heavy -g --seed -9223372036854775807",
+      """
+          Coin 1 is false. It is a little heavier than a true coin. You also have coin G, which is known to be good.
+          Make a plan that always finds the false coin in at most 0 weighings.
+
+          Saved in one, with seed -9223372036854775807:
+            plan.svg     Make a plan
+          Each card's answer is beside it, in NAME-answer.svg.
+          The plan ran out of detective cases after 0.
+          Make again with: --coins 1 --fault heavy --good-coin --weighings 0 --cases 0 --seed -9223372036854775807
+
+          """,
+    )
+  })
+}
+
+test "a refusal prints no line" with scenarios {
+  with_tool(() => {
+    expect run_command("-o four -c 4 -w 2 --seed 1") == refused(
+      "2 weighings can't be enough: no first weighing splits the 8 possibilities evenly enough. It takes 3."
+    )
+  })
+}
+
 test "by default there are six cases, of a dozen coins with an unknown fault" with scenarios {
   with_tool(() => {
     result = run_command("-o club --seed 1")
@@ -198,7 +354,7 @@ test "a new riddle replaces the old one's cards, and nothing else" with scenario
     expect run_command("-o club --seed 1").exit_code == 0
     write_file("club/case-notes.svg", "mine")
     expect run_command("-o club --seed 2 --cases 1").exit_code == 0
-    expect saved("case-01.svg").contains(">Seed 2<")
+    expect seed_on(saved("case-01.svg")) == "2"
     expect read_file("club/case-02.svg") is none and read_file("club/case-06-answer.svg") is none
     expect saved("case-notes.svg") == "mine"
   })

@@ -11,7 +11,7 @@ import ./wording
 
 const margin = 40
 const header_height = 168
-const least_width = 880  // This leaves room for the title and the longest seed above a small tree.
+const least_width = 880  // This leaves room for the title and the small print around a small tree.
 
 // A weighing's box is a little shorter than the three leaves that may follow it.
 const leaf_height = 58
@@ -23,7 +23,7 @@ const branch_length = 128
 // A drawn part of the tree. A branch joins it on its left edge, `joint` below its top.
 data Subtree { picture: Html, height: Int, joint: Int }
 
-pub fn picture(riddle: Riddle) -> Text {
+pub fn picture(riddle: Riddle, case_count: Size) -> Text {
   depth = riddle.plan.depth()
   root = subtree(riddle.plan, riddle.puzzle, riddle.puzzle.suspects(), number: 1)
   width = max(least_width, 2 * margin + depth * (box_width + branch_length) + leaf_width)
@@ -32,7 +32,7 @@ pub fn picture(riddle: Riddle) -> Text {
   svg.document(title, width, height, [
     svg.text(title, Point { x: margin, y: 58 }, Style { size: 28, is_bold: true }),
     svg.text(
-      "Find the False Coin, seed {riddle.seed}",
+      "Find the False Coin",
       Point { x: width - margin, y: 56 },
       Style { size: 15, color: svg.faint, anchor: :end },
     ),
@@ -44,6 +44,11 @@ pub fn picture(riddle: Riddle) -> Text {
     ),
     legend(riddle.puzzle, Point { x: margin, y: 144 }),
     svg.group("tree", Point { x: margin, y: header_height }, [root.picture]),
+    svg.text(
+      wording.make_again(riddle, case_count),
+      Point { x: width - margin, y: height - 16 },
+      Style { size: 11, color: svg.faint, anchor: :end },
+    ),
   ])
 }
 

@@ -33,6 +33,13 @@ pub fn plan_question(riddle: Riddle) -> Text {
   "Make a plan that always finds the false coin{and_its_weight(riddle.puzzle)} in at most {weighings(riddle.allowed)}."
 }
 
+// Gives every option that the pictures depend on, as the leader would type it.
+pub fn make_again(riddle: Riddle, case_count: Size) -> Text {
+  puzzle = riddle.puzzle
+  good_coin = if puzzle.has_good_coin { " --good-coin" } else { "" }
+  "Make again with: --coins {puzzle.coins} --fault {puzzle.fault.name}{good_coin} --weighings {riddle.allowed} --cases {case_count} --seed {riddle.seed}"
+}
+
 pub const plan_rules = "Put the same number of coins on each pan. You may choose each weighing after seeing the last one, so say what you would do if the left pan sinks, if the pans stay level, and if the right pan sinks."
 
 pub table case_title(task: Task) -> Str {
