@@ -37,7 +37,8 @@ pub fn case_card(riddle: Riddle, case: Case, number: Int, case_count: Size) -> T
     slots.push(slot(Weighing {}, :level, none, "your choice", []))
   }
 
-  card(riddle, case_count, "Case {number}: {wording.case_title(case.task)}", question_color, [
+  title = "Case {number} of {case_count}: {wording.case_title(case.task)}"
+  card(riddle, case_count, title, question_color, [
     side_by_side(slots),
     headline(wording.case_question(case), y: 396),
     remark(wording.case_hint(case.task), y: 470),
@@ -59,7 +60,7 @@ pub fn answer_card(riddle: Riddle, case: Case, number: Int, case_count: Size) ->
     slots.push(slot(last, :level, remaining, "one way to finish", []))
   }
 
-  card(riddle, case_count, "Answer to case {number}", answer_color, [
+  card(riddle, case_count, "Answer to case {number} of {case_count}", answer_color, [
     side_by_side(slots),
     headline(wording.case_answer(case.task), y: 414),
     remark(wording.case_reason(case), y: 444),

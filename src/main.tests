@@ -48,7 +48,19 @@ test "a large plan gives as many cases as were asked for" with scenarios {
   with_tool(() => {
     printed = run_command("-o club -n 24 --seed 1").stdout
     expect printed.count("  case-") == 24 and not printed.contains("ran out")
-    expect saved("case-24-answer.svg").contains(">Answer to case 24<")
+    expect saved("case-24-answer.svg").contains(">Answer to case 24 of 24<")
+  })
+}
+
+test "headings give the number of cases that were made" with scenarios {
+  with_tool(() => {
+    expect run_command("-o club --seed 5 --cases 8").exit_code == 0
+    expect saved("case-03.svg").contains(">Case 3 of 8: Round up the suspects<")
+    expect saved("case-03-answer.svg").contains(">Answer to case 3 of 8<")
+
+    expect run_command("-o club -c 5 -f heavy --seed 0 --cases 8").exit_code == 0
+    expect saved("case-03.svg").contains(">Case 3 of 5: Name the coin<")
+    expect saved("case-03-answer.svg").contains(">Answer to case 3 of 5<")
   })
 }
 

@@ -277,10 +277,10 @@ def read_slots(picture):
     return slots
 
 
-def check_case(card, answer, puzzle, small_print, number, legend):
+def check_case(card, answer, puzzle, small_print, number, count, legend):
     """Solves the question card, compares the answer card with that, and returns the case's kind."""
     check_coins_look_alike(card)
-    kind = prose(card)[0].removeprefix(f"Case {number}: ")
+    kind = prose(card)[0].removeprefix(f"Case {number} of {count}: ")
     slots = list(zip(read_slots(card), read_slots(answer), strict=True))
     if kind == FINISH:
         blank, last = slots.pop()
@@ -319,8 +319,8 @@ def check_case(card, answer, puzzle, small_print, number, legend):
         check_colors(last, suspects, legend)
         solution = finishing_words(last, suspects, puzzle)
 
-    check_words(card, puzzle, small_print, f"Case {number}: {kind}", [question, hint])
-    check_words(answer, puzzle, small_print, f"Answer to case {number}", solution)
+    check_words(card, puzzle, small_print, f"Case {number} of {count}: {kind}", [question, hint])
+    check_words(answer, puzzle, small_print, f"Answer to case {number} of {count}", solution)
     return kind
 
 
@@ -414,7 +414,7 @@ def check_puzzle(puzzle, seed):
     while pictures:
         number = len(kinds) + 1
         card, answer = pictures.pop(f"case-{number:02}"), pictures.pop(f"case-{number:02}-answer")
-        kinds.append(check_case(card, answer, puzzle, small_print, number, legend))
+        kinds.append(check_case(card, answer, puzzle, small_print, number, count, legend))
     assert bool(kinds) == (len(puzzle.suspects) > 1)
 
     assert run.stdout.splitlines() == [
