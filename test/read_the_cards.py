@@ -184,6 +184,17 @@ def check_layout(picture):
     areas = [area(part) for part in words + coins]
     for index, text in enumerate(words):
         assert not any(areas[index].overlaps(other) for other in areas[index + 1:]), text.text
+    check_small_print(picture)
+
+
+def check_small_print(picture):
+    """The small print has the foot of the page to itself, and stays clear of a card's frame."""
+    [words] = [text for text in shapes(picture, "text") if text.text.startswith("Make again with: ")]
+    room = area(words).grown(4)
+    page, *frames = picture.findall(SVG + "rect")
+    assert all(area(border).holds(room) for border in [page, *frames])
+    others = [part for part in picture if part is not words and lines(part)]
+    assert all(area(part).bottom < room.top for part in others)
 
 
 def strokes(line):
@@ -432,7 +443,19 @@ def check_puzzle(puzzle, seed):
     check_allowances(folder, puzzle, seed, needed)
 
 
+def check_longest_line(puzzle):
+    folder, longest = Path("longest"), 2 ** 63 - 1
+    run = run_program(folder, puzzle, -2 ** 63, "--weighings", longest, "--cases", longest)
+    assert run.returncode == 0, run.stderr
+    for file in folder.iterdir():
+        check_layout(load(file))
+    check_made_again(folder, load(folder / "case-01.svg"))
+
+
 every_puzzle = product(range(1, 13), FAULTS, [False, True])
 for seed, choices in enumerate(every_puzzle):
     check_puzzle(Puzzle(*choices), seed)
     check_puzzle(Puzzle(*choices), -2 ** 63 + seed)  # No seed takes more room on a card than these.
+
+for coins in 1, 12:
+    check_longest_line(Puzzle(coins, "unknown", True))
