@@ -63,6 +63,13 @@ fn run(options: Options) {
     any choose_cases(dealt_from, _) returned dealt { dealt_from == drawn and dealt == shown }
   }
 
+  // Each "Make again" line is about that riddle too, and gives the number of cases that were dealt.
+  claim before wording.make_again(described, case_count) {
+    any choose_cases(dealt_from, _) returned dealt {
+      dealt_from == described and dealt.size == case_count
+    }
+  }
+
   puzzle = Puzzle { coins: options.coins, fault: options.fault, has_good_coin: options.good_coin }
   riddle = Riddle(puzzle, options.weighings, options.seed else Random.below(fresh_seeds))
   cases = choose_cases(riddle, options.cases)

@@ -28,6 +28,13 @@ pub fn Riddle.new(puzzle: Puzzle, limit: WeighingCount?, seed: Int) -> Riddle {
   claim if succeeds { result.puzzle == puzzle and result.seed == seed }
   claim if succeeds and limit is some(most) { result.allowed == most }
 
+  // The limit doesn't choose the plan, and is accepted if that plan fits. So a riddle's own puzzle,
+  // `allowed` and seed make it again.
+  claim if succeeds { shortest_plan(puzzle, seed) == result.plan }
+  claim if shortest_plan(puzzle, seed) is some(found) and limit is some(most) {
+    succeeds == (longest_path(found) <= most)
+  }
+
   // These are the terms on which `counting_refuses_rightly` rules out every plan.
   claim if fails :too_few_outcomes(counted, _, _) {
     limit == counted and has_too_few_outcomes(counted, puzzle.suspects().size)
