@@ -1,22 +1,7 @@
 # Notes
 
 ## Open questions about the spec
-- **When the fault is unknown, is it enough to name the coin?** The spec asks for a plan that
-  "separates all the possibilities", so a plan also has to tell heavy from light, and the card asks
-  for both. So 4 coins in 2 weighings are refused, though 2 are enough just to point at the coin.
-- **When many cases are asked for, does the mix or the number matter more?** Each "Finish the job"
-  card rules out the "Name the coin" cards that picture its answer. The mix comes first. So 9 heavy
-  coins run out after 8 cards, though 12 would be possible with no "Finish the job" among them.
-  It can happen with the default 6 cases too: 5 heavy coins give 6 cards for most seeds, and run out
-  after 5 for about one in eight, such as seed 0.
-- **Should the seed alone be enough to repeat a card?** It takes the same `--cases` too, and no card
-  says what that was. With seed 5, case 3 of 6 and case 3 of 8 are different questions, and both say
-  "Case 3" and "Seed 5". Cards could say "Case 3 of 6", or keep their numbers as more are added,
-  though they then wouldn't come easiest first.
-- **May a card picture a weighing that would also finish another card's job?** It's only ruled out
-  after the same clues. With `--coins 3 --seed 1`, cases 3 and 4 picture 1 against 3, which also
-  answers cases 5 and 6. About two in five default deals have such a pair. Ruling it out would leave
-  small puzzles with fewer cards.
+None.
 
 ## Rules that must always hold
 1. Every weighing has the same number of coins on each pan, and uses only coins that we have.
@@ -27,9 +12,17 @@
 5. A detective question can be answered from its card alone, and its printed answer is right.
 6. The pictures show what really happens: the right coins on each pan, and the heavier pan down.
 7. A run never removes or overwrites a file of mine that isn't one of its pictures.
+8. If I run the command with the "Make again with" line from any picture, and any folder, I get that
+   whole set of pictures again, byte for byte.
+9. Question cards and the printed summary hold no answers, except that a lone coin is said to be
+   false.
+10. Any options and seed give the same plan and the same cases, in the same order, as they always
+    have, since cards are already in print.
 
 ## Other rules
 - Exactly one coin is false. "No coin is false" is never a possibility.
+- With an unknown fault, a plan must also tell heavy from light. So 4 coins in 2 weighings, with no
+  good coin, are refused.
 - The good coin is an extra one, and isn't counted in `--coins`. A plan may leave it unused.
 - If more weighings are allowed than are needed, the card gives the allowed number, and the tree
   is still a shortest plan.
@@ -38,11 +31,19 @@
 - A refusal says why, and how many weighings it would take. It leaves the folder as it was.
 - The cases mix the three kinds evenly while they last, and are numbered easiest first. If the
   plan has enough cases for an even mix that keeps the next rule, the leader gets an even mix.
-- No question card pictures the weighing that another card asks for after the same clues.
+- No question card pictures the weighing that another card asks for after the same clues. It may
+  picture one that would also finish another card's job after different clues, since the club must
+  still work out that it fits.
 - If the plan has fewer cases than were asked for, the command saves those it has and says so. A
   case that would break the rule above, beside the cases already chosen, doesn't count.
-- Question cards and the printed summary hold no answers, except that a lone coin is said to be false.
+- An even mix of cases comes before their number, even where the default 6 then run out.
+- The "Make again with" line always has `--coins`, `--fault`, `--weighings`, `--cases` and `--seed`,
+  in that order, with `--good-coin` after the fault if there is one. Its numbers have no commas.
+- That line can be read whole on every picture, and touches nothing else. A refusal prints none.
+- A case's headings give the number of cases that were made, as in "Case 3 of 8: Round up the
+  suspects" and "Answer to case 3 of 8". File names don't.
 - A run that's cut short may leave some pictures missing, but never pictures of two riddles. The
   earlier riddle isn't put back, and a run that's killed may leave a hidden `.saving~` file.
 - A file counts as the command's own if it has a picture's name, the game's title and a coin as the
-  command draws it. So a card that's been edited may still be replaced, unless it's renamed.
+  command draws it. So a card that's been edited may be replaced, unless it's renamed. A folder
+  that an earlier version wrote is replaced too.

@@ -17,18 +17,24 @@ shortest plan on a two-pan balance, and saves SVG cards and their answers.
 | `-g --good-coin` | one more coin, G, that's known to be good | none |
 | `-w --weighings N` | how many weighings are allowed | the fewest that are enough |
 | `-n --cases N` | how many detective cards to make | 6 |
-| `--seed N` | which plan and cases. It's printed on every card | a fresh one |
+| `--seed N` | which plan and cases | a fresh one |
 
 `plan.svg` asks for a plan, and `plan-answer.svg` is the complete tree of pictured weighings. Each
 `case-NN.svg` shows the results along one branch, and asks the club to round up the suspects, name
 the coin, or choose the last weighing. Its answer is in `case-NN-answer.svg`. The cases show parts
 of the plan, so hand them out after the plan card, or as hints. A run replaces the earlier riddle's
 pictures in the folder, and leaves the rest alone. If something else there has such a name, it says
-so and changes nothing.
+so and changes nothing. A card that you've edited but not renamed may be replaced, so rename it to
+keep it.
 
-To get the same cards again, give their seed and the same options as before. That includes
-`--cases`: with another number, the cases are numbered differently, so the new answers won't match
-cards that are already printed.
+Every picture has a line like this in small print, and the printed summary ends with it:
+
+    Make again with: --coins 12 --fault unknown --weighings 3 --cases 8 --seed 5
+
+Type those options, with `--out` and any folder, to get that whole set of pictures again. The line
+gives the weighings that the plan card allows, the number of cases that were made, and the seed that
+was used. An older card that only says "Seed 5" needs that seed and the options that it was made
+with, including `--cases`.
 
 It exits with 1 if the weighings can't be enough, 2 for a wrong option, and 3 if it can't save or
 print.
@@ -41,6 +47,9 @@ The proofs cover every plan and case that the program makes. They stop where the
   weighings. The outcomes are those of a balance whose heavier pan sinks.
 - The riddle that goes to be drawn has the leader's coins, fault and good coin, and the number of
   weighings and the seed if those were given. Reading the command line is only tested.
+- The "Make again with" line is made from that riddle and the number of cases that were dealt. The
+  same puzzle and seed, with the weighings that it allows, are accepted and give the same plan. The
+  line's wording, and that it gives the same cases and pictures, are only tested.
 - A case is about that same puzzle, and its answer follows from its clues: the named coin is the
   only one that fits, the list has exactly the suspects that fit, and the last weighing tells all of
   those apart. That every case's clues can really happen is only tested.
@@ -67,6 +76,10 @@ The proofs cover every plan and case that the program makes. They stop where the
   other could be added. All 72 puzzles are tried, and the mix is compared with the best possible.
 - That a save which is cut short leaves pictures of only one riddle, with a disk error or a power
   cut at each step, and that two runs at once don't mix their cards.
-- The options, the exit codes, and that a seed repeats its cards.
+- That a picture's line makes the whole set again, byte for byte, with generated options and for all
+  72 puzzles, also where the cases ran out.
+- That plans and cases are the same as those already in print, by checksums of all 72 puzzles with
+  four seeds, and that an earlier version's folder is replaced.
+- The options and the exit codes.
 
 Indexes and arithmetic that the compiler couldn't prove safe are checked at run time.
