@@ -1,7 +1,8 @@
 # Notes
 
 ## Open questions about the spec
-None.
+- A plan may single out a coin in time, and then weigh again beyond the limit. Was that coin found
+  in time? For now it wasn't, since the report only finds a coin at a place with no weighing.
 
 ## Rules that must always hold
 1. Every weighing has the same number of coins on each pan, and uses only coins that we have.
@@ -18,6 +19,9 @@ None.
    false.
 10. Any options and seed give the same plan and the same cases, in the same order, as they always
     have, since cards are already in print.
+11. A member's plan is called right exactly when no line is bad and, whichever coin is false,
+    following it singles out that coin and its weight in time, and names nothing else.
+12. Checking never changes a file.
 
 ## Other rules
 - Exactly one coin is false. "No coin is false" is never a possibility.
@@ -47,3 +51,13 @@ None.
 - A file counts as the command's own if it has a picture's name, the game's title and a coin as the
   command draws it. So a card that's been edited may be replaced, unless it's renamed. A folder
   that an earlier version wrote is replaced too.
+- If a plan has several bad lines, the first in the file is reported. A line isn't blamed for
+  following a place whose own line is bad.
+- Naming G, or a weight that the puzzle rules out, is a wrong answer and not a bad line. There's no
+  coin 0, and `07` is coin 7.
+- Spaces around a line's colon are optional, and tabs and no-break spaces count as spaces. A place
+  has no spaces in it, `v` needs one on each side, and a `#` after a step makes the line bad.
+- A plan is read as UTF-8, with Unix or Windows line ends. Other bytes are harmless in a comment, and
+  make any other line bad.
+- A refusal comes before a `--card` that isn't a "Finish the job", and both come before the file is
+  read.
