@@ -1,5 +1,6 @@
 import ./balance { Outcome, Weighing }
 import ./helpers { every_puzzle, weigh_in_grams }
+import ./search { fewest_weighings }
 
 // Returns every way to load the pans equally, with none of the search's shortcuts.
 fn every_weighing(puzzle: Puzzle) -> List<Weighing> {
@@ -34,6 +35,17 @@ test "up to five coins, a riddle is refused exactly when trying every weighing f
   allowed = each(0..=3)
   expect is_made(puzzle, allowed)
     == can_separate(puzzle.suspects(), every_weighing(puzzle), allowed)
+}
+
+test "up to four coins, any suspects take as many weighings as trying every weighing does" {
+  puzzle = each(every_puzzle().filter(small => small.coins <= 4))
+  weighings = every_weighing(puzzle)
+  var subsets: List<List<Suspect>> = [[]]
+  for suspect in puzzle.suspects() { subsets.append(subsets.map(subset => subset + [suspect])) }
+  for suspects in subsets {
+    expect fewest_weighings(puzzle, suspects)
+      == [0, 1, 2, 3].find_where(allowed => can_separate(suspects, weighings, allowed))
+  }
 }
 
 // proofs/riddle.stet rules out every plan in each of these situations.

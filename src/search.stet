@@ -9,7 +9,16 @@ import ./puzzle { Coin, Puzzle, Suspect }
 pub fn shortest_plan(puzzle: Puzzle, seed: Int) -> Plan? {
   claim if result is some(plan) { solves(plan, puzzle) }
 
-  suspects = puzzle.suspects()
+  shortest_separation(puzzle, puzzle.suspects(), seed)
+}
+
+// Returns the fewest weighings that always tell these suspects apart, using any of the club's
+// coins, or none if no number is enough.
+pub fn fewest_weighings(puzzle: Puzzle, suspects: [Suspect]) -> Int? {
+  shortest_separation(puzzle, suspects, seed: 0).map(plan => plan.depth())
+}
+
+fn shortest_separation(puzzle: Puzzle, suspects: [Suspect], seed: Int) -> Plan? {
   var rng = random.new(seed)
 
   // A weighing that's any use clears at least one suspect, so longer plans can't help.
