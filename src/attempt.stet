@@ -1,0 +1,135 @@
+// A member's own plan, and the file that it's written in. It may be unfinished or wrong.
+import unicode
+import ./balance { Outcome, Place, Weighing }
+import ./drawing { coin_label }
+import ./puzzle { Coin, Puzzle, Suspect, Weight, good_coin }
+
+// A place in a plan is known by the results so far. At the start there are none.
+pub type Results = List<Outcome>
+
+pub type Step = weigh(Weighing) | name(Suspect)
+
+pub data Attempt { steps: Map<Results, Step> }
+
+pub data BadLine { number: Int, problem: Problem }
+
+pub type Problem =
+  | not_a_place
+  | not_a_step
+  | no_such_coin(Text)
+  | coin_twice(Coin)
+  | empty_pan
+  | unequal_pans
+  | place_repeated
+  | follows_no_weighing(previous: Results)
+
+// Fails with the first line that's bad.
+pub fn Attempt.parse(text: Str, puzzle: Puzzle) -> Attempt {
+  var steps = Map<Results, Step>(), line_of = Map<Results, Int>(), bad_lines = List<BadLine>()
+  for index, written in text.lines() {
+    line = unicode.trim(written).lower_ascii()
+    if line.is_empty() or line.starts_with("#") { continue }
+    {
+      (label, some(step)) = line.cut(':') else fail Problem.not_a_place
+      place = parse_place(unicode.trim(label)) else fail Problem.not_a_place
+      if line_of.has(place) { fail Problem.place_repeated }
+      line_of[place] = index + 1
+      steps[place] = parse_step(unicode.words(step), puzzle)
+    } catch problem {
+      bad_lines.push(BadLine { number: index + 1, problem })
+    }
+  }
+
+  for place, number in line_of {
+    if place.is_empty() { continue }
+    previous = place[..place.size - 1]
+
+    // If the previous place has a line but no step, that line is the one to mend.
+    if not line_of.has(previous) or steps.get(previous) is some(:name(_)) {
+      bad_lines.push(BadLine { number, problem: :follows_no_weighing(previous) })
+    }
+  }
+
+  if bad_lines.min_by(bad => bad.number) is some(first) { fail first }
+  Attempt { steps }
+}
+
+fn parse_place(label: Str) -> Results? {
+  if label.is_empty() { return none }
+  var place = List<Outcome>()
+  if label == "start" { return place }
+  for written in label.upper_ascii().chars {
+    place.push(try Outcome.all.first_where(outcome => letter(outcome) == written))
+  }
+
+  place
+}
+
+fn parse_step(words: [Str], puzzle: Puzzle) -> Step {
+  if words.find("v") is some(at) {
+    return :weigh(parse_weighing(words[..at], words[at + 1..], puzzle))
+  }
+
+  [coin, last] = words else fail Problem.not_a_step
+  weight = Weight.from_name(last) else fail Problem.not_a_step
+  :name(Suspect { coin: parse_coin(coin, puzzle), weight })
+}
+
+fn parse_weighing(left: [Str], right: [Str], puzzle: Puzzle) -> Weighing {
+  var weighing = Weighing {}
+  load_pan(edit weighing, :left, left, puzzle)
+  load_pan(edit weighing, :right, right, puzzle)
+
+  // The pans have passed the rest of the rule for a weighing.
+  if not weighing.suits(puzzle) { fail Problem.unequal_pans }
+  weighing
+}
+
+fn load_pan(edit weighing: Weighing, pan: Place, words: [Str], puzzle: Puzzle) {
+  if words.is_empty() { fail Problem.empty_pan }
+  for word in words {
+    coin = parse_coin(word, puzzle)
+    if weighing.places[coin] != :aside { fail Problem.coin_twice(coin) }
+    weighing.places[coin] = pan
+  }
+}
+
+fn parse_coin(word: Str, puzzle: Puzzle) -> Coin {
+  if word == "g" {
+    if not puzzle.has_good_coin { fail Problem.no_such_coin("G") }
+    return good_coin
+  }
+
+  if not word.bytes.all(byte => byte.is_digit()) { fail Problem.not_a_step }
+  if word.to_int() is some(number) and 1 <= number <= puzzle.coins { return number }
+  fail Problem.no_such_coin(word)
+}
+
+pub table letter(outcome: Outcome) -> Char {
+  :left_sinks  => 'L'
+  :level       => 'E'
+  :right_sinks => 'R'
+}
+
+pub fn place_label(place: [Outcome]) -> Text {
+  if place.is_empty() { return "start" }
+  var label = ""
+  for outcome in place { label.push_char(letter(outcome)) }
+  label
+}
+
+pub fn BadLine.explanation(self) -> Text {
+  reason: Text = match @problem {
+    :not_a_place => `it has to begin with a place and a colon, like "start:" or "LE:"`
+    :not_a_step => `a step is a weighing, like "1 2 v 3 4", or a named coin, like "4 light"`
+    :no_such_coin(label) => "the club has no coin {label}"
+    :coin_twice(coin) => "coin {coin_label(coin)} is on the balance twice"
+    :empty_pan => "a pan is empty"
+    :unequal_pans => "the pans have different numbers of coins"
+    :place_repeated => "its place has already been given"
+    :follows_no_weighing(previous) =>
+      "there's no weighing at {place_label(previous)} for it to follow"
+  }
+
+  "line {@number}: {reason}."
+}
