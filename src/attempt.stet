@@ -1,4 +1,5 @@
 // A member's own plan, and the file that it's written in. It may be unfinished or wrong.
+import io
 import unicode
 import ./balance { Outcome, Place, Weighing }
 import ./drawing { coin_label }
@@ -22,6 +23,13 @@ pub type Problem =
   | unequal_pans
   | place_repeated
   | follows_no_weighing(previous: Results)
+
+pub fn Attempt.read(file: Path, puzzle: Puzzle) -> Attempt {
+  claim never uses files except [files.read]
+
+  // A comment may have a name in another encoding, and is still only a comment.
+  Attempt.parse(io.read(file).utf8_lossy(), puzzle)
+}
 
 // Fails with the first line that's bad.
 pub fn Attempt.parse(text: Str, puzzle: Puzzle) -> Attempt {

@@ -1,14 +1,19 @@
 // false-coin --out FOLDER [OPTIONS]
+// false-coin --check FILE [OPTIONS]
 //
-// Makes a weighing riddle, and saves its cards and their answers as SVG pictures.
+// Makes a weighing riddle, and saves its cards and their answers as SVG pictures. With --check, it
+// marks a member's own plan for that riddle instead.
 import cli
 import io
 import system
+import ./attempt { Attempt, BadLine }
 import ./cards
 import ./deal { CaseCount, choose_cases }
 import ./detective { Case }
 import ./folder { NameTaken, Picture }
+import ./marking { Job, mark_plan }
 import ./puzzle { CoinCount, Fault, Puzzle }
+import ./report
 import ./riddle { Refusal, Riddle, WeighingCount }
 import ./tree
 import ./wording
@@ -17,15 +22,24 @@ import ./wording
 const fresh_seeds = 100_000
 
 // Makes a riddle about finding one false coin with a two-pan balance, as SVG cards with answers.
+// Or, with --check, marks a member's plan. Its file has a line for each step, in any order:
+//   start: 1 2 3 v 4 5 6
+//   L: 4 v 5
+//   LR: 4 light
+// A place is start, or the results so far: L (left pan sinks), E (level), R (right pan sinks).
+// G is the good coin. Checking exits with 0 if the plan is right, and 4 if it isn't.
 data Options {
-  out: cli.File,              // the folder to save the pictures in
+  out: cli.File?,             // the folder to save the pictures in (required, except with --check)
   coins: CoinCount = 12,      // how many coins may be the false one
   fault: Fault = :unknown,    // what the club is told about the false coin
   good_coin: Bool,            // allow one more coin, which is known to be good
   weighings: WeighingCount?,  // how many weighings to allow (default: the fewest that are enough)
   cases: CaseCount = 6,       // how many detective cards to make
   seed: Int?,                 // repeat the cards that have this seed, if the other options match
+  check: cli.File?,           // mark the plan in this file, and save nothing
 }
+  where out is not none or check is not none, "--out is needed",
+    out is none or check is none, "--out can't go with --check, which saves nothing"
 
 Options is cli.Cli {
   out as "-o --out FOLDER",
@@ -33,19 +47,41 @@ Options is cli.Cli {
   fault as "-f --fault",
   good_coin as "-g --good-coin",
   weighings as "-w --weighings N",
-  cases as "-n --cases N"
+  cases as "-n --cases N",
+  check as "--check FILE"
 }
 
 // A refusal saves nothing, removes nothing and prints no riddle.
 claim before folder.save(_, _) { Riddle.new returned _ }
-claim before io.write_stdout(_) { folder.save returned _ }
-claim never uses files except [folder.save]
+claim before io.write_stdout(_) { folder.save returned _ or mark_plan returned _ }
+claim never uses files except [folder.save, Attempt.read]
 
 spec fn Options.describes(self, puzzle: Puzzle) -> Bool {
   puzzle.coins == @coins and puzzle.fault == @fault and puzzle.has_good_coin == @good_coin
 }
 
-fn run(options: Options) {
+fn Options.riddle(self) -> Riddle {
+  puzzle = Puzzle { coins: @coins, fault: @fault, has_good_coin: @good_coin }
+  Riddle(puzzle, @weighings, @seed else Random.below(fresh_seeds))
+}
+
+// Returns the exit code.
+fn run(options: Options) -> u8 {
+  if options.check is some(file) { return check_plan(options, file.path()) }
+  out = options.out else panic("the options have --out or --check")
+  make_riddle(options, out)
+  0
+}
+
+fn check_plan(options: Options, file: Path) -> u8 {
+  riddle = options.riddle()
+  job = Job { puzzle: riddle.puzzle, suspects: riddle.puzzle.suspects(), allowed: riddle.allowed }
+  marking = mark_plan(Attempt.read(file, job.puzzle), job)
+  io.write_stdout(report.text(marking))
+  if marking.is_right() { 0 } else { 4 }
+}
+
+fn make_riddle(options: Options, out: cli.File) {
   // The leader's own choices are the ones that are judged, and then drawn.
   claim before Riddle.new(asked, limit, _) {
     options.describes(asked) and limit == options.weighings
@@ -70,11 +106,10 @@ fn run(options: Options) {
     }
   }
 
-  puzzle = Puzzle { coins: options.coins, fault: options.fault, has_good_coin: options.good_coin }
-  riddle = Riddle(puzzle, options.weighings, options.seed else Random.below(fresh_seeds))
+  riddle = options.riddle()
   cases = choose_cases(riddle, options.cases)
-  folder.save(options.out.path(), pictures(riddle, cases))
-  io.write_stdout(summary(riddle, cases, options))
+  folder.save(out.path(), pictures(riddle, cases))
+  io.write_stdout(summary(riddle, cases, options, out.text()))
 }
 
 fn pictures(riddle: Riddle, cases: [Case]) -> List<Picture> {
@@ -100,12 +135,12 @@ fn pictures(riddle: Riddle, cases: [Case]) -> List<Picture> {
 }
 
 // The summary holds no answers, so that the club can watch the leader run the command.
-fn summary(riddle: Riddle, cases: [Case], options: Options) -> Text {
+fn summary(riddle: Riddle, cases: [Case], options: Options, folder_name: Str) -> Text {
   var text = """
     {wording.setting(riddle.puzzle)}
     {wording.plan_question(riddle)}
 
-    Saved in {options.out.text()}, with seed {riddle.seed}:
+    Saved in {folder_name}, with seed {riddle.seed}:
       {folder.plan_name}     Make a plan
 
     """
@@ -126,8 +161,9 @@ fn summary(riddle: Riddle, cases: [Case], options: Options) -> Text {
 fn main() -> u8 {
   options = cli.read<Options>("false-coin") catch e { return cli.report(e) }
   run(options) catch failure {
-    return match failure {
+    match failure {
       Refusal(refusal) => io.report(1, "false-coin: {system.unquoted_line(refusal.explanation())}")
+      BadLine(bad) => io.report(2, "false-coin: {system.unquoted_line(bad.explanation())}")
       NameTaken(taken) => io.report(
         3,
         "false-coin: {taken.name} isn't one of this command's pictures, so nothing was changed. Move it, or choose another folder.",
@@ -135,6 +171,4 @@ fn main() -> u8 {
       io.Error(e) => io.report(3, "false-coin: {e}")
     }
   }
-
-  0
 }
