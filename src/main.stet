@@ -1,5 +1,5 @@
 // false-coin --out FOLDER [OPTIONS]
-// false-coin --check FILE [OPTIONS]
+// false-coin --check FILE [--card N] [OPTIONS]
 //
 // Makes a weighing riddle, and saves its cards and their answers as SVG pictures. With --check, it
 // marks a member's own plan for that riddle instead.
@@ -29,16 +29,18 @@ const fresh_seeds = 100_000
 // A place is start, or the results so far: L (left pan sinks), E (level), R (right pan sinks).
 // G is the good coin. Checking exits with 0 if the plan is right, and 4 if it isn't.
 data Options {
-  out: cli.File?,             // the folder to save the pictures in (required, except with --check)
-  coins: CoinCount = 12,      // how many coins may be the false one
-  fault: Fault = :unknown,    // what the club is told about the false coin
-  good_coin: Bool,            // allow one more coin, which is known to be good
+  out: cli.File?,  // the folder to save the pictures in (required, except with --check)
+  coins: CoinCount = 12,  // how many coins may be the false one
+  fault: Fault = :unknown,  // what the club is told about the false coin
+  good_coin: Bool,  // allow one more coin, which is known to be good
   weighings: WeighingCount?,  // how many weighings to allow (default: the fewest that are enough)
-  cases: CaseCount = 6,       // how many detective cards to make
-  seed: Int?,                 // repeat the cards that have this seed, if the other options match
-  check: cli.File?,           // mark the plan in this file, and save nothing
+  cases: CaseCount = 6,  // how many detective cards to make
+  seed: Int?,  // repeat the cards that have this seed, if the other options match
+  check: cli.File?,  // mark the plan in this file, and save nothing
+  card: Int?,  // with --check and --seed, mark an answer to this "Finish the job" case
 }
-  where out is not none or check is not none, "--out is needed",
+  where card is none or (check is not none and seed is not none), "--card needs --check and --seed",
+    out is not none or check is not none, "--out is needed",
     out is none or check is none, "--out can't go with --check, which saves nothing"
 
 Options is cli.Cli {
@@ -48,7 +50,8 @@ Options is cli.Cli {
   good_coin as "-g --good-coin",
   weighings as "-w --weighings N",
   cases as "-n --cases N",
-  check as "--check FILE"
+  check as "--check FILE",
+  card as "--card N"
 }
 
 // A refusal saves nothing, removes nothing and prints no riddle.
@@ -65,6 +68,21 @@ fn Options.riddle(self) -> Riddle {
   Riddle(puzzle, @weighings, @seed else Random.below(fresh_seeds))
 }
 
+// --card gave the number of another kind of case, or of none in the set.
+data WrongCard { number: Int }
+
+// Returns what the member was asked for: a whole plan, or one card's last weighing.
+fn Options.job(self) -> Job {
+  riddle = @riddle()
+  puzzle = riddle.puzzle
+  number = @card else return Job { puzzle, suspects: puzzle.suspects(), allowed: riddle.allowed }
+  cases = choose_cases(riddle, @cases)
+  if not (1 <= number <= cases.size) { fail WrongCard { number } }
+  case = cases[number - 1]
+  if case.task is not :choose_last_weighing(_) { fail WrongCard { number } }
+  Job { puzzle, suspects: case.suspects_after(case.clues.size), allowed: 1 }
+}
+
 // Returns the exit code.
 fn run(options: Options) -> u8 {
   if options.check is some(file) { return check_plan(options, file.path()) }
@@ -74,8 +92,7 @@ fn run(options: Options) -> u8 {
 }
 
 fn check_plan(options: Options, file: Path) -> u8 {
-  riddle = options.riddle()
-  job = Job { puzzle: riddle.puzzle, suspects: riddle.puzzle.suspects(), allowed: riddle.allowed }
+  job = options.job()
   marking = mark_plan(Attempt.read(file, job.puzzle), job)
   io.write_stdout(report.text(marking))
   if marking.is_right() { 0 } else { 4 }
@@ -163,6 +180,10 @@ fn main() -> u8 {
   run(options) catch failure {
     match failure {
       Refusal(refusal) => io.report(1, "false-coin: {system.unquoted_line(refusal.explanation())}")
+      WrongCard(card) => io.report(
+        2,
+        "false-coin: --card {card.number} isn't a \"Finish the job\" in this set. Give all of the card's \"Make again with\" options.",
+      )
       BadLine(bad) => io.report(2, "false-coin: {system.unquoted_line(bad.explanation())}")
       NameTaken(taken) => io.report(
         3,

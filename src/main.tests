@@ -341,6 +341,9 @@ test "a wrong command line exits with 2" with scenarios {
   (arguments, message) = each(
     ("", "--out is needed"),
     ("-o club --check plan.txt", "--out can't go with --check, which saves nothing"),
+    ("-o club --seed 5 --card 5", "--card needs --check and --seed"),
+    ("--check plan.txt --card 5", "--card needs --check and --seed"),
+    ("--seed 5 --card 5", "--card needs --check and --seed"),
     ("-o club -c 0", "--coins must be 1 to 12"),
     ("-o club -c 13", "--coins must be 1 to 12"),
     ("-o club -w -1", "--weighings must be at least 0"),
@@ -615,5 +618,49 @@ test "bytes that aren't UTF-8 only matter outside a comment" with scenarios {
     write_file("plan.txt", concat(["start: 1 v 2", [0xeb]]))
     result = run_command("--check plan.txt -c 3 -f heavy")
     expect result.exit_code == 2 and result.stderr.contains("line 1")
+  })
+}
+
+test "a card's answer starts after its clues" with scenarios {
+  plan = "start: 8 12 v 6 1\n"
+
+  stdout = """
+    start: 8 12 v 1 6 splits 3 into 1/1/1
+    L: coin 6 is light
+    E: coin 7 is light
+    R: coin 8 is light
+    Right: 3 of 3 found in time.
+
+    """
+
+  with_tool(() => {
+    expect checked(plan, "--coins 12 --fault unknown --weighings 3 --cases 8 --seed 5 --card 7")
+      == CommandResult { exit_code: 0, stdout }
+  })
+}
+
+test "a card allows one weighing, however many the riddle does" with scenarios {
+  with_tool(() => {
+    result = checked("start: 8 v 1\nE: 6 v 7\n", "-w 5 -n 8 --seed 5 --card 7")
+    expect result.exit_code == 4
+    expect result.stdout == """
+      start: 8 v 1 splits 3 into 0/2/1; mistake: E takes 1 more, with 0 left
+      E: 6 v 7 splits 2 into 1/0/1; over the limit
+      EL: coin 7 is light
+      ER: coin 6 is light
+      R: coin 8 is light
+      Not right: 1 of 3 found in time.
+
+      """
+  })
+}
+
+test "any other card is a wrong option, with or without a file" with scenarios {
+  number = each(3, 6, 9, 0, -1, Int.min_value())
+  options = "--coins 12 --fault unknown --weighings 3 --cases 8 --seed 5 --card {number}"
+  stderr = "false-coin: --card {number} isn't a \"Finish the job\" in this set. Give all of the card's \"Make again with\" options.\n"
+  with_tool(() => {
+    expect run_command("--check missing.txt {options}") == CommandResult { exit_code: 2, stderr }
+    expect checked("start: 9 v 10\n", options) == CommandResult { exit_code: 2, stderr }
   })
 }
