@@ -1,7 +1,7 @@
 // A member's own plan, and the file that it's written in. It may be unfinished or wrong.
 import io
 import unicode
-import ./balance { Outcome, Place, Weighing }
+import ./balance { Outcome, Place, Weighing, is_legal }
 import ./drawing { coin_label }
 import ./puzzle { Coin, Puzzle, Suspect, Weight, good_coin }
 
@@ -24,6 +24,15 @@ pub type Problem =
   | place_repeated
   | follows_no_weighing(previous: Results)
 
+// A step only weighs legally, or names a coin that the club has.
+pub spec fn is_fair(step: Step, puzzle: Puzzle) -> Bool {
+  match step {
+    :weigh(weighing) => is_legal(weighing, puzzle)
+    :name(named) =>
+      1 <= named.coin <= puzzle.coins or (named.coin == good_coin and puzzle.has_good_coin)
+  }
+}
+
 pub fn Attempt.read(file: Path, puzzle: Puzzle) -> Attempt {
   claim never uses files except [files.read]
 
@@ -33,6 +42,10 @@ pub fn Attempt.read(file: Path, puzzle: Puzzle) -> Attempt {
 
 // Fails with the first line that's bad.
 pub fn Attempt.parse(text: Str, puzzle: Puzzle) -> Attempt {
+  claim if succeeds {
+    every _, step in result.steps { is_fair(step, puzzle) }
+  }
+
   var steps = Map<Results, Step>(), line_of = Map<Results, Int>(), bad_lines = List<BadLine>()
   for index, written in text.lines() {
     line = unicode.trim(written).lower_ascii()

@@ -9,10 +9,10 @@ import system
 import ./attempt { Attempt, BadLine }
 import ./cards
 import ./deal { CaseCount, choose_cases }
-import ./detective { Case }
+import ./detective { Case, fits }
 import ./folder { NameTaken, Picture }
-import ./marking { Job, mark_plan }
-import ./puzzle { CoinCount, Fault, Puzzle }
+import ./marking { Job, finds, mark_plan }
+import ./puzzle { CoinCount, Fault, Puzzle, Suspect }
 import ./report
 import ./riddle { Refusal, Riddle, WeighingCount }
 import ./tree
@@ -73,6 +73,37 @@ data WrongCard { number: Int }
 
 // Returns what the member was asked for: a whole plan, or one card's last weighing.
 fn Options.job(self) -> Job {
+  claim if succeeds { @describes(result.puzzle) }
+  claim if succeeds {
+    every suspect: Suspect { result.suspects.count_of(suspect) <= 1 }
+  }
+
+  claim if succeeds and @card is none {
+    every suspect: Suspect {
+      result.suspects.has(suspect) == result.puzzle.allows(suspect)
+    }
+      and any Riddle.new(_, _, _) returned made { result.allowed == made.allowed }
+      and (@weighings is none or @weighings == result.allowed)
+  }
+
+  // A card comes from the same deal as when it was drawn, and leaves the suspects that fit its
+  // clues.
+  claim before choose_cases(dealt_from, count) {
+    @describes(dealt_from.puzzle)
+      and (@seed is none or @seed == dealt_from.seed)
+      and count == @cases
+  }
+
+  claim if succeeds and @card is some(n) {
+    result.allowed == 1 and any choose_cases(_, _) returned dealt {
+      1 <= n <= dealt.size
+        and dealt[n - 1].task is :choose_last_weighing(_)
+        and every suspect: Suspect {
+          result.suspects.has(suspect) == fits(suspect, result.puzzle, dealt[n - 1].clues)
+        }
+    }
+  }
+
   riddle = @riddle()
   puzzle = riddle.puzzle
   number = @card else return Job { puzzle, suspects: puzzle.suspects(), allowed: riddle.allowed }
@@ -85,6 +116,9 @@ fn Options.job(self) -> Job {
 
 // Returns the exit code.
 fn run(options: Options) -> u8 {
+  // Checking never changes a file, since only a save can.
+  claim if options.check is not none { folder.save never called }
+
   if options.check is some(file) { return check_plan(options, file.path()) }
   out = options.out else panic("the options have --out or --check")
   make_riddle(options, out)
@@ -92,6 +126,20 @@ fn run(options: Options) -> u8 {
 }
 
 fn check_plan(options: Options, file: Path) -> u8 {
+  claim never uses files except [files.read]
+  claim before Attempt.read(path, _) { path == file and Options.job returned _ }
+  claim before io.write_stdout(_) { Attempt.read returned _ }
+  claim if succeeds {
+    any Options.job(_) returned asked {
+      any Attempt.read(_, puzzle) returned attempt {
+        puzzle == asked.puzzle
+          and (result == 0) == every culprit in asked.suspects {
+            finds(attempt, [], asked.suspects, asked.allowed, culprit)
+          }
+      }
+    }
+  }
+
   job = options.job()
   marking = mark_plan(Attempt.read(file, job.puzzle), job)
   io.write_stdout(report.text(marking))
@@ -99,6 +147,8 @@ fn check_plan(options: Options, file: Path) -> u8 {
 }
 
 fn make_riddle(options: Options, out: cli.File) {
+  claim before io.write_stdout(_) { folder.save returned _ }
+
   // The leader's own choices are the ones that are judged, and then drawn.
   claim before Riddle.new(asked, limit, _) {
     options.describes(asked) and limit == options.weighings

@@ -5,6 +5,8 @@ import ./puzzle { Puzzle, Suspect }
 import ./riddle { WeighingCount }
 import ./search { fewest_weighings }
 
+part proofs/marking
+
 // What a plan has to do: tell these suspects apart, in the allowed weighings.
 pub data Job { puzzle: Puzzle, suspects: List<Suspect>, allowed: WeighingCount }
 
@@ -26,29 +28,94 @@ data Branch { place: Results, suspects: List<Suspect>, takes: Int }
 
 pub fn Marking.is_right(self) -> Bool { @found_in_time == @possibilities }
 
+// Whether someone who stands at `place` with these suspects, and follows the plan, singles out
+// `culprit` in the weighings that are left, and names nothing else, when `culprit` is the truth.
+pub spec fn finds(
+  attempt: Attempt,
+  place: [Outcome],
+  suspects: [Suspect],
+  left: Int,
+  culprit: Suspect,
+) -> Bool {
+  decreases left + 1
+
+  if left < 0 { return false }
+  match attempt.steps.get(place) {
+    some(:weigh(weighing)) => {
+      shown = weighing.outcome(culprit)
+      rest = suspects.filter(suspect => weighing.outcome(suspect) == shown)
+      finds(attempt, place + [shown], rest, left - 1, culprit)
+    }
+    some(:name(named)) => suspects == [culprit] and named == culprit
+    none => suspects == [culprit]
+  }
+}
+
 pub fn mark_plan(attempt: Attempt, job: Job) -> Marking {
+  claim result.possibilities == job.suspects.size
+  claim result.found_in_time == number_found(attempt, [], job.suspects, job.allowed)
+  claim result.is_right()
+    == every culprit in job.suspects { finds(attempt, [], job.suspects, job.allowed, culprit) }
+
   // A file can be as deep as it likes, so this doesn't recurse.
   start = Branch { place: [], suspects: job.suspects, takes: needed(job.puzzle, job.suspects) }
   var waiting: List<Branch> = [start], marks = List<Mark>()
   while waiting.pop() is some(branch) {
-    finding: Finding = match attempt.steps.get(branch.place) {
-      some(:weigh(weighing)) => {
-        next = Outcome.all.map(outcome => branch.after(weighing, outcome, job.puzzle))
-        waiting.append(next.filter(each => not each.suspects.is_empty()).reversed())
-        :splits(weighing, next.map(each => each.suspects.size), flaw(branch, next, job.allowed))
-      }
-      some(:name(named)) => branch.ending(named)
-      none => branch.ending(none)
-    }
+    invariant marks.count(mark => mark.is_found_within(job.allowed))
+        + waiting.sum(each => each.still_to_find(attempt, job.allowed))
+      == number_found(attempt, [], job.suspects, job.allowed)
 
+    (finding, reached) = branch.judge(attempt, job)
+    waiting.append(reached.reversed())
     marks.push(Mark { place: branch.place, finding })
   }
 
-  found_in_time = marks.count(mark => mark.finding is :found(_) and mark.place.size <= job.allowed)
+  found_in_time = marks.count(mark => mark.is_found_within(job.allowed))
   Marking { marks, found_in_time, possibilities: job.suspects.size }
 }
 
+fn Mark.is_found_within(self, allowed: WeighingCount) -> Bool {
+  @finding is :found(_) and @place.size <= allowed
+}
+
+// Returns the finding here, and the branches directly below that some possibility reaches.
+fn Branch.judge(self, attempt: Attempt, job: Job) -> (Finding, List<Branch>) {
+  claim @still_to_find(attempt, job.allowed)
+    == result.1.sum(each => each.still_to_find(attempt, job.allowed))
+      + if result.0 is :found(_) and @place.size <= job.allowed { 1 } else { 0 }
+
+  match attempt.steps.get(@place) {
+    some(:weigh(weighing)) => {
+      proof weighing_shares_finds(attempt, @place, @suspects, job.allowed - @place.size, weighing)
+      next = Outcome.all.map(outcome => @after(weighing, outcome, job.puzzle))
+      prove next.size == 3
+      prove next[0].still_to_find(attempt, job.allowed)
+        == found_after(attempt, @place, @suspects, job.allowed - @place.size, weighing, :left_sinks)
+      prove next[1].still_to_find(attempt, job.allowed)
+        == found_after(attempt, @place, @suspects, job.allowed - @place.size, weighing, :level)
+      prove next[2].still_to_find(attempt, job.allowed) == found_after(
+        attempt,
+        @place,
+        @suspects,
+        job.allowed - @place.size,
+        weighing,
+        :right_sinks,
+      )
+      prove next.sum(each => each.still_to_find(attempt, job.allowed))
+        == @still_to_find(attempt, job.allowed)
+      counts: List<Size> = next.map(each => each.suspects.size)
+      finding = Finding.splits(weighing, counts, flaw(self, next, job.allowed))
+      (finding, next.filter(each => not each.suspects.is_empty()))
+    }
+    some(:name(named)) => (@ending(named), [])
+    none => (@ending(none), [])
+  }
+}
+
 fn Branch.after(self, weighing: Weighing, outcome: Outcome, puzzle: Puzzle) -> Branch {
+  claim result.place == @place + [outcome]
+  claim result.suspects == @suspects.filter(suspect => weighing.outcome(suspect) == outcome)
+
   suspects = weighing.narrow(@suspects, outcome)
 
   // A long run of weighings that reveal nothing shouldn't repeat the search.

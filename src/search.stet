@@ -19,6 +19,10 @@ pub fn fewest_weighings(puzzle: Puzzle, suspects: [Suspect]) -> Int? {
 }
 
 fn shortest_separation(puzzle: Puzzle, suspects: [Suspect], seed: Int) -> Plan? {
+  claim if result is some(plan) {
+    weighs_legally(plan, puzzle) and every culprit in suspects { names(plan, culprit) }
+  }
+
   var rng = random.new(seed)
 
   // A weighing that's any use clears at least one suspect, so longer plans can't help.
