@@ -86,23 +86,19 @@ fn Branch.judge(self, attempt: Attempt, job: Job) -> (Finding, List<Branch>) {
 
   match attempt.steps.get(@place) {
     some(:weigh(weighing)) => {
-      proof weighing_shares_finds(attempt, @place, @suspects, job.allowed - @place.size, weighing)
       next = Outcome.all.map(outcome => @after(weighing, outcome, job.puzzle))
-      prove next.size == 3
-      prove next[0].still_to_find(attempt, job.allowed)
-        == found_after(attempt, @place, @suspects, job.allowed - @place.size, weighing, :left_sinks)
-      prove next[1].still_to_find(attempt, job.allowed)
-        == found_after(attempt, @place, @suspects, job.allowed - @place.size, weighing, :level)
-      prove next[2].still_to_find(attempt, job.allowed) == found_after(
-        attempt,
-        @place,
-        @suspects,
-        job.allowed - @place.size,
-        weighing,
-        :right_sinks,
-      )
+
+      // The three branches are the three shares of what's still to be found.
       prove next.sum(each => each.still_to_find(attempt, job.allowed))
-        == @still_to_find(attempt, job.allowed)
+          == @still_to_find(attempt, job.allowed) by {
+        left = job.allowed - @place.size
+        weighing_shares_finds(attempt, @place, @suspects, left, weighing)
+        prove every i in 0..3 {
+          next[i].still_to_find(attempt, job.allowed)
+            == found_after(attempt, @place, @suspects, left, weighing, Outcome.all[i])
+        }
+      }
+
       counts: List<Size> = next.map(each => each.suspects.size)
       finding = Finding.splits(weighing, counts, flaw(self, next, job.allowed))
       (finding, next.filter(each => not each.suspects.is_empty()))
