@@ -1,7 +1,8 @@
 # Find the False Coin
 
 Makes weighing riddles for a math club. Choose up to a dozen coins, and the command searches for a
-shortest plan on a two-pan balance, and saves SVG cards and their answers.
+shortest plan on a two-pan balance, and saves SVG cards and their answers. It also marks a
+member's own plan.
 
     stet build -o tmp/false-coin
     tmp/false-coin --out tmp/dozen
@@ -11,13 +12,15 @@ shortest plan on a two-pan balance, and saves SVG cards and their answers.
 
 | Option | What it chooses | Default |
 |-|-|-|
-| `-o --out FOLDER` | where to save the pictures | required |
+| `-o --out FOLDER` | where to save the pictures | required, except with `--check` |
 | `-c --coins N` | how many coins may be false, from 1 to 12 | 12 |
 | `-f --fault NAME` | whether the false one is `heavy`, `light` or `unknown` | `unknown` |
 | `-g --good-coin` | one more coin, G, that's known to be good | none |
 | `-w --weighings N` | how many weighings are allowed | the fewest that are enough |
 | `-n --cases N` | how many detective cards to make | 6 |
 | `--seed N` | which plan and cases | a fresh one |
+| `--check FILE` | a member's plan to mark, in place of `--out` | none |
+| `--card N` | with `--check` and `--seed`, the "Finish the job" case that it answers | the plan card |
 
 `plan.svg` asks for a plan, and `plan-answer.svg` is the complete tree of pictured weighings. Each
 `case-NN.svg` shows the results along one branch, and asks the club to round up the suspects, name
@@ -36,8 +39,52 @@ gives the weighings that the plan card allows, the number of cases that were mad
 was used. An older card that only says "Seed 5" needs that seed and the options that it was made
 with, including `--cases`.
 
-It exits with 1 if the weighings can't be enough, 2 for a wrong option, and 3 if it can't save or
-print.
+It exits with 1 if the weighings can't be enough, 2 for a wrong option or a bad line in a plan, 3 if
+it can't read, save or print, and 4 if a member's plan isn't right.
+
+## Marking a member's plan
+Write a line for each step, in any order:
+
+    # Ann's plan for nine coins
+    start: 1 2 3 v 4 5 6
+    L: 4 v 5
+    LL: 4 light
+    R: 1 v 9
+    RE: 2 v 3
+
+A place is `start`, or the results so far: `L` (left pan sinks), `E` (level), `R` (right pan sinks).
+After it comes a weighing, or a coin with `heavy` or `light`. Naming the coin is optional, and `G` is
+the good coin. Capitals, extra spaces, blank lines and lines that begin with `#` are ignored.
+
+The usual options give the puzzle and the allowed weighings, so you can paste a card's "Make again
+with" options. Nothing is saved. `tmp/false-coin --check ann.txt --coins 9 --fault light` prints:
+
+    start: 1 2 3 v 4 5 6 splits 9 into 3/3/3
+    L: 4 v 5 splits 3 into 1/1/1
+    LL: wrong: says 4 light, but coin 5 is light
+    LE: coin 6 is light
+    LR: coin 4 is light
+    E: unfinished: 7 light, 8 light, 9 light; takes 1 more
+    R: 1 v 9 splits 3 into 0/2/1; mistake: E takes 1 more, with 0 left
+    RE: 2 v 3 splits 2 into 1/0/1; over the limit
+    REL: coin 3 is light
+    RER: coin 2 is light
+    RR: coin 1 is light
+    Not right: 3 of 9 found in time.
+
+The report holds answers, so keep it from the club. It has a line for each place that some
+possibility reaches. A weighing counts the possibilities before it, and after L, E and R. It's a
+mistake if the job could still have been finished in time, but after some result it can't. "Takes"
+is the fewest further weighings that always tell the possibilities apart.
+
+To mark an answer to a "Finish the job" card, add its number to all of the card's options. `start` is
+then after the card's clues, and one weighing is allowed:
+
+    tmp/false-coin --check bo.txt --card 7 --coins 12 --fault unknown --weighings 3 --cases 8 --seed 5
+
+A bad line gets its number and the reason, and no report. A line is bad if it has another form, a
+coin that the club lacks, a coin twice, empty or unequal pans, a place that's already been given, or
+a place that doesn't directly follow a weighing in the file.
 
 ## What's proved
 The proofs cover every plan and case that the program makes. They stop where the drawing begins.
@@ -65,6 +112,20 @@ The proofs cover every plan and case that the program makes. They stop where the
   its first write it has made as many removals as it found old pictures. That none of them is left
   is only tested.
 
+For a member's plan, the proofs go from the steps that were read to the verdict. Reading the file's
+lines and wording the report are only tested.
+- A plan is called right, and exits with 0, exactly when following it singles out each possibility
+  in time and names nothing else. The count is of just the possibilities for which it does.
+- A guess gets no credit. If a possibility counts as found, no other shows the same results in the
+  allowed weighings.
+- A plan is marked against every possibility of the leader's puzzle, in the weighings that its riddle
+  allows. With `--card`, it's those that fit that case's clues, in one weighing, and the case is a
+  "Finish the job". That it's the case with that number in print is only tested.
+- A plan is only accepted if its pans are equal and not empty, and the club has all of its coins.
+- The file isn't read unless the puzzle and the card were accepted, and no report is printed unless
+  the file was.
+- Checking never changes a file.
+
 ## What's only tested
 - That the search finds a plan whenever there is one, and a shortest one. All 72 puzzles are
   compared with the textbook formula, and those of up to five coins with trying every weighing.
@@ -80,6 +141,9 @@ The proofs cover every plan and case that the program makes. They stop where the
   72 puzzles, also where the cases ran out.
 - That plans and cases are the same as those already in print, by checksums of all 72 puzzles with
   four seeds, and that an earlier version's folder is replaced.
-- The options and the exit codes.
+- Which lines of a plan are bad, and each place's line in the report, with its splits, "takes" and
+  mistakes. A script compares over 1,000 random plans, for every puzzle and for printed cards, with a
+  separate model. Up to four coins, "takes" is also compared with trying every weighing.
+- The options and the other exit codes.
 
 Indexes and arithmetic that the compiler couldn't prove safe are checked at run time.
