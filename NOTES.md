@@ -1,8 +1,12 @@
 # Notes
 
 ## Open questions about the spec
-- A plan may single out a coin in time, and then weigh again beyond the limit. Was that coin found
-  in time? For now it wasn't, since the report only finds a coin at a place with no weighing.
+- Should `--hints` print a hint that's the card's whole answer? It would be on a "Round up the
+  suspects" or "Name the coin" card with only one weighing. For now rule 9 wins, and those cards get
+  no hint. So the smallest puzzles, such as 3 coins with a known fault, get none at all.
+- May one card's hint be the answer to another card? With `--seed 5 --cases 8 --hints`, case 7's hint
+  answers case 1, whose only weighing it begins with. For now it may, and rule 9 is taken to be about
+  a card's own answer. Otherwise a large set would have no hints.
 
 ## Rules that must always hold
 1. Every weighing has the same number of coins on each pan, and uses only coins that we have.
@@ -22,6 +26,9 @@
 11. A member's plan is called right exactly when no line is bad and, whichever coin is false,
     following it singles out that coin and its weight in time, and names nothing else.
 12. Checking never changes a file.
+13. A hint lists exactly the possibilities that fit its card's first weighing.
+14. Without `--hints`, every picture, summary and report is as it was before there were hints, byte
+    for byte.
 
 ## Other rules
 - Exactly one coin is false. "No coin is false" is never a possibility.
@@ -42,15 +49,24 @@
   case that would break the rule above, beside the cases already chosen, doesn't count.
 - An even mix of cases comes before their number, even where the default 6 then run out.
 - The "Make again with" line always has `--coins`, `--fault`, `--weighings`, `--cases` and `--seed`,
-  in that order, with `--good-coin` after the fault if there is one. Its numbers have no commas.
+  in that order, with `--good-coin` after the fault if there is one. It ends with `--hints` whenever
+  that was given, even if no card got a hint. Its numbers have no commas.
 - That line can be read whole on every picture, and touches nothing else. A refusal prints none.
 - A case's headings give the number of cases that were made, as in "Case 3 of 8: Round up the
   suspects" and "Answer to case 3 of 8". File names don't.
+- A hint goes under the first weighing's caption, in the answer card's words. It can be read whole,
+  and touches nothing else. The coins keep their colors, and later weighings get no hint.
+- A "Finish the job" card always gets its hint, even after one weighing, since its answer is a
+  weighing. A card that gets no hint doesn't say so, and nor does the summary.
+- Apart from the hints and the "Make again with" line, `--hints` changes nothing in a set.
+  `--check` ignores it.
 - A run that's cut short may leave some pictures missing, but never pictures of two riddles. The
   earlier riddle isn't put back, and a run that's killed may leave a hidden `.saving~` file.
 - A file counts as the command's own if it has a picture's name, the game's title and a coin as the
   command draws it. So a card that's been edited may be replaced, unless it's renamed. A folder
   that an earlier version wrote is replaced too.
+- A plan that singles out a coin, and then weighs again beyond the limit, hasn't found that coin in
+  time, because it uses more weighings than the card allows.
 - If a plan has several bad lines, the first in the file is reported. A line isn't blamed for
   following a place whose own line is bad.
 - Naming G, or a weight that the puzzle rules out, is a wrong answer and not a bad line. There's no
