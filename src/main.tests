@@ -1,5 +1,7 @@
 // These tests run the real main on a simulated machine.
+import crc
 import server/scenarios { CommandResult, check_concurrent, read_file, run_command, write_file }
+import ./helpers { every_puzzle }
 
 fn with_tool(scene: fn()) { scenarios.run(main, autostart: false, scene) }
 
@@ -147,6 +149,25 @@ fn pictures_in(place: Str) -> Map<Text, Text> {
 
 fn option(name: Str, value: Int?) -> Text { value.map(number => " {name} {number}") else "" }
 
+fn options_for(puzzle: Puzzle) -> Text {
+  "-c {puzzle.coins} -f {puzzle.fault.name}{if puzzle.has_good_coin { " -g" } else { "" }}"
+}
+
+// The checksum comes from the last version that had no hints.
+test "without hints, every puzzle's pictures and summary are as they were" with scenarios {
+  set_time_limit(120s)
+  with_tool(() => {
+    var checksum: u32 = 0
+    for seed, puzzle in every_puzzle() {
+      checksum =
+        crc.crc32(checksum, run_command("-o {seed} {options_for(puzzle)} --seed {seed}").stdout)
+      for name, picture in pictures_in("{seed}") { checksum = crc.crc32(checksum, name + picture) }
+    }
+
+    expect checksum == 2585491422
+  })
+}
+
 test "whatever was typed, every picture has the summary's last line, which makes them all again" (
   puzzle: Puzzle,
   weighings: WeighingCount?,
@@ -154,8 +175,7 @@ test "whatever was typed, every picture has the summary's last line, which makes
   seed: Int?,
 ) with scenarios {
   set_time_limit(120s)
-  var typed = "-c {puzzle.coins} -f {puzzle.fault.name}"
-  if puzzle.has_good_coin { typed.add(" -g") }
+  var typed = options_for(puzzle)
   typed.add(option("-w", weighings) + option("-n", cases) + option("--seed", seed))
   with_tool(() => {
     first = run_command("-o club {typed}")
@@ -571,6 +591,24 @@ test "wrong names, guesses and coins that are found too late don't count" with s
 
   with_tool(() => {
     expect checked(plan, "-c 4 -g") == CommandResult { exit_code: 4, stdout }
+  })
+}
+
+test "a coin that's singled out, and then weighed past the limit, isn't found in time"
+    with scenarios {
+  stdout = """
+    start: 1 v 2 splits 3 into 1/1/1
+    L: 2 v 3 splits 1 into 0/0/1; over the limit
+    LR: coin 2 is light
+    E: coin 3 is light
+    R: coin 1 is light
+    Not right: 2 of 3 found in time.
+
+    """
+
+  with_tool(() => {
+    expect checked("start: 1 v 2\nL: 2 v 3\n", "-c 3 -f light")
+      == CommandResult { exit_code: 4, stdout }
   })
 }
 
