@@ -87,3 +87,13 @@ pub fn Case.suspects_after(self, count: Size) -> List<Suspect> {
   @puzzle.suspects()
     .filter(suspect => @clues[..count].all(clue => clue.weighing.outcome(suspect) == clue.outcome))
 }
+
+// Returns the suspects that the first weighing leaves, for a beginner's question card. There's no
+// hint if those are the card's answer.
+pub fn Case.hint(self) -> List<Suspect>? {
+  suspects = @suspects_after(1)
+  remaining = @suspects_after(@clues.size)
+  is_answer =
+    @task is not :choose_last_weighing(_) and suspects.all(suspect => remaining.has(suspect))
+  if is_answer { none } else { suspects }
+}

@@ -32,3 +32,17 @@ test "trying each possibility with real weights gives each case's answer" {
     }
   }
 }
+
+test "a hint is what fits the first weighing, except where the card asks for just that" {
+  puzzle = each(every_puzzle())
+  for case in cases_of(puzzle) {
+    first = case.clues[0]
+    possible =
+      puzzle.suspects().filter(suspect => weigh_in_grams(first.weighing, suspect) == first.outcome)
+    if case.clues.size == 1 and case.task is :list_suspects(_) | :name_coin(_) {
+      expect case.hint() is none
+    } else {
+      expect case.hint() == possible
+    }
+  }
+}
