@@ -20,8 +20,8 @@ const answer_color = "#8a3b2a"
 // A case's weighings stand side by side. Three are enough for a dozen coins, and that many fit.
 const slot_width = 256
 
-pub fn plan_card(riddle: Riddle, case_count: Size) -> Text {
-  card(riddle, case_count, "Make a plan", question_color, [
+pub fn plan_card(riddle: Riddle, case_count: Size, has_hints: Bool) -> Text {
+  card(riddle, case_count, has_hints, "Make a plan", question_color, [
     drawing.coin_row(riddle.puzzle.coins_at_hand(), Point { x: middle, y: 204 }, none, scale: 1.6),
     drawing.scales(Weighing {}, :level, Point { x: middle, y: 366 }, none, scale: 1.9),
     headline(wording.plan_question(riddle), y: 424),
@@ -29,25 +29,45 @@ pub fn plan_card(riddle: Riddle, case_count: Size) -> Text {
   ])
 }
 
-pub fn case_card(riddle: Riddle, case: Case, number: Int, case_count: Size) -> Text {
-  var slots = case.clues.map(
-    clue => slot(clue.weighing, clue.outcome, none, wording.outcome(clue.outcome), [])
-  )
+pub fn case_card(
+  riddle: Riddle,
+  case: Case,
+  number: Int,
+  case_count: Size,
+  has_hints: Bool,
+) -> Text {
+  var slots = List<Html>()
+  for index, clue in case.clues {
+    notes = if has_hints and index == 0 { hint_lines(case) } else { [] }
+    slots.push(slot(clue.weighing, clue.outcome, none, wording.outcome(clue.outcome), notes))
+  }
+
   if case.task is :choose_last_weighing(_) {
     slots.push(slot(Weighing {}, :level, none, "your choice", []))
   }
 
   title = "Case {number} of {case_count}: {wording.case_title(case.task)}"
-  card(riddle, case_count, title, question_color, [
+  card(riddle, case_count, has_hints, title, question_color, [
     side_by_side(slots),
     headline(wording.case_question(case), y: 396),
-    remark(wording.case_hint(case.task), y: 470),
+    remark(wording.case_advice(case.task), y: 470),
     drawing.coin_row(case.puzzle.coins_at_hand(), Point { x: middle, y: 516 }, none, scale: 1.5),
   ])
 }
 
+fn hint_lines(case: Case) -> List<Text> {
+  suspects = case.hint() else return []
+  wording.suspect_lines(suspects)
+}
+
 // Shows the same weighings again, with the suspects that each one leaves.
-pub fn answer_card(riddle: Riddle, case: Case, number: Int, case_count: Size) -> Text {
+pub fn answer_card(
+  riddle: Riddle,
+  case: Case,
+  number: Int,
+  case_count: Size,
+  has_hints: Bool,
+) -> Text {
   var slots = List<Html>()
   for index, clue in case.clues {
     before = case.suspects_after(index)
@@ -60,7 +80,7 @@ pub fn answer_card(riddle: Riddle, case: Case, number: Int, case_count: Size) ->
     slots.push(slot(last, :level, remaining, "one way to finish", []))
   }
 
-  card(riddle, case_count, "Answer to case {number} of {case_count}", answer_color, [
+  card(riddle, case_count, has_hints, "Answer to case {number} of {case_count}", answer_color, [
     side_by_side(slots),
     headline(wording.case_answer(case.task), y: 414),
     remark(wording.case_reason(case), y: 444),
@@ -119,7 +139,14 @@ fn remark(words: Str, y: Int) -> Html {
 }
 
 // Every card states the whole puzzle, so that it can be handed out alone, and how to make it again.
-fn card(riddle: Riddle, case_count: Size, title: Str, color: Str, body: [Html]) -> Text {
+fn card(
+  riddle: Riddle,
+  case_count: Size,
+  has_hints: Bool,
+  title: Str,
+  color: Str,
+  body: [Html],
+) -> Text {
   frame: Html = """
     <rect x="16" y="16" width="{width - 32}" height="{height - 32}" rx="14" fill="none" stroke="{color}" stroke-width="3"/>
     <path d="M16 84 V30 q0 -14 14 -14 H{width - 30} q14 0 14 14 V84 Z" fill="{color}"/>
@@ -142,7 +169,7 @@ fn card(riddle: Riddle, case_count: Size, title: Str, color: Str, body: [Html]) 
       size: 17,
     }),
     svg.text(
-      wording.make_again(riddle, case_count),
+      wording.make_again(riddle, case_count, has_hints),
       Point { x: width - 32, y: height - 27 },
       Style { size: 11, color: svg.faint, anchor: :end },
     ),

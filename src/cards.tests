@@ -6,7 +6,7 @@ fn dozen() -> Riddle { Riddle(Puzzle { coins: 12, fault: :unknown }, none, seed:
 test "a question card shows its clues, and nothing that's deduced from them" {
   riddle = dozen()
   for case in all_cases(riddle) {
-    picture = case_card(riddle, case, number: 1, case_count: 1)
+    picture = case_card(riddle, case, number: 1, case_count: 1, has_hints: false)
     on_pans = case.clues.sum(clue => 2 * clue.weighing.count_on(:left))
     expect picture.count("class=\"coin\"") == on_pans + 12
     expect picture.count(drawing.fill_of(:heavy_or_light)) == on_pans + 12
@@ -19,7 +19,7 @@ test "an answer card gives the answer, and the suspects that each weighing leave
   case = all_cases(riddle)
       .first_where(each => each.task == :name_coin(Suspect { coin: 8, weight: :light }))
     else panic("every possibility has a case")
-  picture = answer_card(riddle, case, number: 1, case_count: 1)
+  picture = answer_card(riddle, case, number: 1, case_count: 1, has_hints: false)
   for line in ["Coin 8 is light.", "may be heavy: 1–4", "may be light: 5–8", "may be light: 8"] {
     expect picture.contains(">{line}<")
   }

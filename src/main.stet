@@ -36,6 +36,7 @@ data Options {
   weighings: WeighingCount?,  // how many weighings to allow (default: the fewest that are enough)
   cases: CaseCount = 6,  // how many detective cards to make
   seed: Int?,  // repeat the cards that have this seed, if the other options match
+  hints: Bool,  // show the suspects that a case's first weighing leaves, unless they're its answer
   check: cli.File?,  // mark the plan in this file, and save nothing
   card: Int?,  // with --check and --seed, mark an answer to this "Finish the job" case
 }
@@ -155,19 +156,19 @@ fn make_riddle(options: Options, out: cli.File) {
   }
 
   claim before choose_cases(_, count) { count == options.cases }
-  claim before pictures(drawn, _) {
+  claim before pictures(drawn, _, _) {
     options.describes(drawn.puzzle)
       and (options.weighings is none or options.weighings == drawn.allowed)
       and (options.seed is none or options.seed == drawn.seed)
   }
 
   // The cases that are drawn are those that were dealt from that same riddle.
-  claim before pictures(drawn, shown) {
+  claim before pictures(drawn, shown, _) {
     any choose_cases(dealt_from, _) returned dealt { dealt_from == drawn and dealt == shown }
   }
 
   // Each "Make again" line is about that riddle too, and gives the number of cases that were dealt.
-  claim before wording.make_again(described, case_count) {
+  claim before wording.make_again(described, case_count, _) {
     any choose_cases(dealt_from, _) returned dealt {
       dealt_from == described and dealt.size == case_count
     }
@@ -175,26 +176,26 @@ fn make_riddle(options: Options, out: cli.File) {
 
   riddle = options.riddle()
   cases = choose_cases(riddle, options.cases)
-  folder.save(out.path(), pictures(riddle, cases))
+  folder.save(out.path(), pictures(riddle, cases, options.hints))
   io.write_stdout(summary(riddle, cases, options, out.text()))
 }
 
-fn pictures(riddle: Riddle, cases: [Case]) -> List<Picture> {
+fn pictures(riddle: Riddle, cases: [Case], has_hints: Bool) -> List<Picture> {
   var made: List<Picture> = [
-    Picture { name: folder.plan_name, svg: cards.plan_card(riddle, cases.size) },
-    Picture { name: folder.plan_answer_name, svg: tree.picture(riddle, cases.size) },
+    Picture { name: folder.plan_name, svg: cards.plan_card(riddle, cases.size, has_hints) },
+    Picture { name: folder.plan_answer_name, svg: tree.picture(riddle, cases.size, has_hints) },
   ]
 
   for index, case in cases {
     number = index + 1
     made.push(Picture {
       name: folder.case_name(number),
-      svg: cards.case_card(riddle, case, number, cases.size),
+      svg: cards.case_card(riddle, case, number, cases.size, has_hints),
     })
 
     made.push(Picture {
       name: folder.case_answer_name(number),
-      svg: cards.answer_card(riddle, case, number, cases.size),
+      svg: cards.answer_card(riddle, case, number, cases.size, has_hints),
     })
   }
 
@@ -221,7 +222,7 @@ fn summary(riddle: Riddle, cases: [Case], options: Options, folder_name: Str) ->
     text.add("The plan ran out of detective cases after {cases.size}.\n")
   }
 
-  text.add("{wording.make_again(riddle, cases.size)}\n")
+  text.add("{wording.make_again(riddle, cases.size, options.hints)}\n")
   text
 }
 

@@ -173,10 +173,12 @@ test "whatever was typed, every picture has the summary's last line, which makes
   weighings: WeighingCount?,
   cases: CaseCount?,
   seed: Int?,
+  has_hints: Bool,
 ) with scenarios {
   set_time_limit(120s)
   var typed = options_for(puzzle)
   typed.add(option("-w", weighings) + option("-n", cases) + option("--seed", seed))
+  if has_hints { typed.add(" --hints") }
   with_tool(() => {
     first = run_command("-o club {typed}")
     if first.exit_code == 1 {
@@ -341,9 +343,149 @@ test "one coin's line has no weighings and no cases, and its seed has no commas"
   })
 }
 
+// Returns the first weighing's caption on a question card, and every hint that the card has.
+fn hinted(file: Str) -> List<Text> {
+  card = read_file(file) else panic("the card wasn't saved")
+  var found = List<Text>()
+  for element in card.split_text("</text>") {
+    words = element.cut_last('>').1 else ""
+    is_caption = words.ends_with(" pan sinks") or words == "pans are level"
+    if words.starts_with("may be") or (is_caption and found.is_empty()) { found.push(words) }
+  }
+
+  found
+}
+
+test "with --hints, a case shows the suspects that its first weighing leaves" with scenarios {
+  with_tool(() => {
+    expect_made(
+      "cards",
+      "--seed 1 --hints",
+      """
+          These 12 coins look alike, but exactly one is false. It is a little heavier or lighter than a true coin, and nobody knows which.
+          Make a plan that always finds the false coin, and tells whether it is heavy or light, in at most 3 weighings.
+
+          Saved in cards, with seed 1:
+            plan.svg     Make a plan
+            case-01.svg  Round up the suspects
+            case-02.svg  Round up the suspects
+            case-03.svg  Name the coin
+            case-04.svg  Name the coin
+            case-05.svg  Finish the job
+            case-06.svg  Finish the job
+          Each card's answer is beside it, in NAME-answer.svg.
+          Make again with: --coins 12 --fault unknown --weighings 3 --cases 6 --seed 1 --hints
+
+          """,
+    )
+
+    expect hinted("cards/case-01.svg")
+      == ["pans are level", "may be heavy: 9–12", "may be light: 9–12"]
+    expect hinted("cards/case-02.svg")
+      == ["left pan sinks", "may be heavy: 1–4", "may be light: 5–8"]
+
+    expect_made(
+      "cards",
+      "--seed 1",
+      """
+          These 12 coins look alike, but exactly one is false. It is a little heavier or lighter than a true coin, and nobody knows which.
+          Make a plan that always finds the false coin, and tells whether it is heavy or light, in at most 3 weighings.
+
+          Saved in cards, with seed 1:
+            plan.svg     Make a plan
+            case-01.svg  Round up the suspects
+            case-02.svg  Round up the suspects
+            case-03.svg  Name the coin
+            case-04.svg  Name the coin
+            case-05.svg  Finish the job
+            case-06.svg  Finish the job
+          Each card's answer is beside it, in NAME-answer.svg.
+          Make again with: --coins 12 --fault unknown --weighings 3 --cases 6 --seed 1
+
+          """,
+    )
+
+    expect hinted("cards/case-02.svg") == ["left pan sinks"]
+  })
+}
+
+test "with a known fault, a hint has one line" with scenarios {
+  with_tool(() => {
+    expect_made(
+      "nine",
+      "--hints -c 9 -f light -n 1 --seed 1",
+      """
+          These 9 coins look alike, but exactly one is false. It is a little lighter than a true coin.
+          Make a plan that always finds the false coin in at most 2 weighings.
+
+          Saved in nine, with seed 1:
+            plan.svg     Make a plan
+            case-01.svg  Name the coin
+          Each card's answer is beside it, in NAME-answer.svg.
+          Make again with: --coins 9 --fault light --weighings 2 --cases 1 --seed 1 --hints
+
+          """,
+    )
+
+    expect hinted("nine/case-01.svg") == ["pans are level", "may be light: 7–9"]
+
+    expect_made(
+      "again",
+      "--coins 12 --fault heavy --good-coin --weighings 4 --cases 3 --seed 2 --hints",
+      """
+          These 12 coins look alike, but exactly one is false. It is a little heavier than a true coin. You also have coin G, which is known to be good.
+          Make a plan that always finds the false coin in at most 4 weighings.
+
+          Saved in again, with seed 2:
+            plan.svg     Make a plan
+            case-01.svg  Round up the suspects
+            case-02.svg  Name the coin
+            case-03.svg  Finish the job
+          Each card's answer is beside it, in NAME-answer.svg.
+          Make again with: --coins 12 --fault heavy --good-coin --weighings 4 --cases 3 --seed 2 --hints
+
+          """,
+    )
+
+    expect hinted("again/case-03.svg") == ["pans are level", "may be heavy: 9–12"]
+  })
+}
+
+test "the line ends with --hints even if there are no cases" with scenarios {
+  with_tool(() => {
+    expect_made(
+      "plain",
+      "-c 5 --hints -n 0 --seed 3",
+      """
+          These 5 coins look alike, but exactly one is false. It is a little heavier or lighter than a true coin, and nobody knows which.
+          Make a plan that always finds the false coin, and tells whether it is heavy or light, in at most 3 weighings.
+
+          Saved in plain, with seed 3:
+            plan.svg     Make a plan
+          Each card's answer is beside it, in NAME-answer.svg.
+          Make again with: --coins 5 --fault unknown --weighings 3 --cases 0 --seed 3 --hints
+
+          """,
+    )
+  })
+}
+
+test "after only one weighing, just a \"Finish the job\" has a hint, since it would answer the others"
+    with scenarios {
+  with_tool(() => {
+    expect run_command("-o club -c 5 -f heavy --seed 0 --hints").exit_code == 0
+    expect saved("case-01-answer.svg").contains(">Coins 1, 2 may be heavy.<")
+    expect hinted("club/case-01.svg") == ["left pan sinks"]
+    expect saved("case-03-answer.svg").contains(">Coin 5 is heavy.<")
+    expect hinted("club/case-03.svg") == ["pans are level"]
+    expect saved("case-05.svg").contains(": Finish the job<")
+    expect hinted("club/case-05.svg") == ["left pan sinks", "may be heavy: 1, 2"]
+  })
+}
+
 test "a refusal prints no line" with scenarios {
   with_tool(() => {
-    expect run_command("-o four -c 4 -w 2 --seed 1") == refused(
+    expect run_command("-o four -c 4 -w 2 {each("--seed 1", "--hints")}") == refused(
       "2 weighings can't be enough: no first weighing splits the 8 possibilities evenly enough. It takes 3."
     )
   })
@@ -674,6 +816,25 @@ test "a card's answer starts after its clues" with scenarios {
   with_tool(() => {
     expect checked(plan, "--coins 12 --fault unknown --weighings 3 --cases 8 --seed 5 --card 7")
       == CommandResult { exit_code: 0, stdout }
+  })
+}
+
+test "checking ignores --hints" with scenarios {
+  options = "--card 6 --coins 12 --fault unknown --weighings 3 --cases 6 --seed 1"
+
+  stdout = """
+    start: 2 v 4 splits 3 into 1/1/1
+    L: coin 4 is light
+    E: coin 3 is light
+    R: coin 2 is light
+    Right: 3 of 3 found in time.
+
+    """
+
+  with_tool(() => {
+    expect checked("start: 2 v 4\n", "{options} --hints") == CommandResult { exit_code: 0, stdout }
+    expect checked("start: 2 v 4\n", options) == CommandResult { exit_code: 0, stdout }
+    expect checked("start: 1 v 2\n", "-c 4 --hints") == checked("start: 1 v 2\n", "-c 4")
   })
 }
 

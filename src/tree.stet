@@ -23,7 +23,7 @@ const branch_length = 128
 // A drawn part of the tree. A branch joins it on its left edge, `joint` below its top.
 data Subtree { picture: Html, height: Int, joint: Int }
 
-pub fn picture(riddle: Riddle, case_count: Size) -> Text {
+pub fn picture(riddle: Riddle, case_count: Size, has_hints: Bool) -> Text {
   depth = riddle.plan.depth()
   root = subtree(riddle.plan, riddle.puzzle, riddle.puzzle.suspects(), number: 1)
   width = max(least_width, 2 * margin + depth * (box_width + branch_length) + leaf_width)
@@ -45,7 +45,7 @@ pub fn picture(riddle: Riddle, case_count: Size) -> Text {
     legend(riddle.puzzle, Point { x: margin, y: 144 }),
     svg.group("tree", Point { x: margin, y: header_height }, [root.picture]),
     svg.text(
-      wording.make_again(riddle, case_count),
+      wording.make_again(riddle, case_count, has_hints),
       Point { x: width - margin, y: height - 16 },
       Style { size: 11, color: svg.faint, anchor: :end },
     ),

@@ -1,4 +1,6 @@
-fn tree_for(puzzle: Puzzle) -> Text { picture(Riddle(puzzle, none, seed: 1), case_count: 0) }
+fn tree_for(puzzle: Puzzle) -> Text {
+  picture(Riddle(puzzle, none, seed: 1), case_count: 0, has_hints: false)
+}
 
 test "the dozen's tree has 13 weighings, and one leaf for each possibility" {
   tree = tree_for(Puzzle { coins: 12, fault: :unknown })

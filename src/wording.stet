@@ -34,10 +34,11 @@ pub fn plan_question(riddle: Riddle) -> Text {
 }
 
 // Gives every option that the pictures depend on, as the leader would type it.
-pub fn make_again(riddle: Riddle, case_count: Size) -> Text {
+pub fn make_again(riddle: Riddle, case_count: Size, has_hints: Bool) -> Text {
   puzzle = riddle.puzzle
   good_coin = if puzzle.has_good_coin { " --good-coin" } else { "" }
-  "Make again with: --coins {puzzle.coins} --fault {puzzle.fault.name}{good_coin} --weighings {riddle.allowed} --cases {case_count} --seed {riddle.seed}"
+  hints = if has_hints { " --hints" } else { "" }
+  "Make again with: --coins {puzzle.coins} --fault {puzzle.fault.name}{good_coin} --weighings {riddle.allowed} --cases {case_count} --seed {riddle.seed}{hints}"
 }
 
 pub const plan_rules = "Put the same number of coins on each pan. You may choose each weighing after seeing the last one, so say what you would do if the left pan sinks, if the pans stay level, and if the right pan sinks."
@@ -59,7 +60,7 @@ pub fn case_question(case: Case) -> Text {
   }
 }
 
-pub table case_hint(task: Task) -> Str {
+pub table case_advice(task: Task) -> Str {
   :list_suspects(_) or :name_coin(_) => "Cross out the coins that you can clear."
   :choose_last_weighing(_)           => "Cross out the coins that you can clear. Then put the same number of coins on each pan."
 }

@@ -29,3 +29,4 @@ expect_text err "can't be enough"
 
 expect_exit 0 "$PROGRAM" --help
 expect_text out usage
+expect_text out --hints
