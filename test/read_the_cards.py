@@ -399,6 +399,50 @@ def check_allowances(folder, puzzle, seed, needed):
         assert after["plan-answer.svg"] == earlier
 
 
+def check_hint(card, answer, puzzle):
+    """Checks a card that was made with --hints against its first balance, and returns its hint's lines."""
+    first, *later = read_slots(card)
+    pans, tilt = read_balance(first, puzzle.at_hand)
+    _, caption, *hint = captions(first)
+    assert caption == tilt and all(len(captions(slot)) == 2 for slot in later)
+    if not later:  # The card asks what its only weighing leaves, so a hint would answer it.
+        assert not hint, hint
+        return hint
+
+    assert read_notes(hint) == narrow(puzzle.suspects, pans, tilt), hint
+    assert hint == captions(read_slots(answer)[0])[2:]
+
+    # It's centered below the caption, inside the frame, and has the card's width there to itself.
+    texts = {text.text: text for text in first.findall(SVG + "text")}
+    _, frame = card.findall(SVG + "rect")
+    for line in hint:
+        room = area(texts[line])
+        assert position(texts[line]).x == position(texts[caption]).x and area(frame).holds(room.grown(4))
+        assert all(area(slot).bottom < room.top for slot in later) and area(texts[caption]).bottom < room.top
+        assert not any(room.grown(4).overlaps(area(words)) for words in children(card, "paragraph")), line
+    return hint
+
+
+def check_hints(plain_folder, plain_summary, puzzle, seed):
+    """Makes the set in `plain_folder` with --hints, which adds the hints and that option, and no more."""
+    folder = Path("hinted")
+    run = run_program(folder, puzzle, seed, "--cases", 99, "--hints")
+    summary = plain_summary.replace(str(plain_folder), str(folder)).removesuffix("\n") + " --hints\n"
+    assert (run.returncode, run.stdout, run.stderr) == (0, summary, ""), run
+
+    plain, hinted = contents(plain_folder), contents(folder)
+    assert set(hinted) == set(plain)
+    for name, svg in hinted.items():
+        picture = load(folder / name)
+        check_layout(picture)
+        check_ink(picture)
+        if re.fullmatch(r"case-\d+\.svg", name):
+            for line in check_hint(picture, load(folder / name.replace(".svg", "-answer.svg")), puzzle):
+                svg = re.sub(f"<text [^>]*>{line}</text>\n".encode(), b"", svg, count=1)
+        assert svg == re.sub(b"(Make again with: [^<]*)", rb"\1 --hints", plain[name]), name
+    check_made_again(folder, load(folder / "plan.svg"))
+
+
 def check_puzzle(puzzle, seed):
     folder = Path(f"club-{seed}")
     run = run_program(folder, puzzle, seed, "--cases", 99)
@@ -440,12 +484,13 @@ def check_puzzle(puzzle, seed):
         small_print,
     ], run.stdout
 
+    check_hints(folder, run.stdout, puzzle, seed)
     check_allowances(folder, puzzle, seed, needed)
 
 
-def check_longest_line(puzzle):
+def check_longest_line(puzzle, *more):
     folder, longest = Path("longest"), 2 ** 63 - 1
-    run = run_program(folder, puzzle, -2 ** 63, "--weighings", longest, "--cases", longest)
+    run = run_program(folder, puzzle, -2 ** 63, "--weighings", longest, "--cases", longest, *more)
     assert run.returncode == 0, run.stderr
     for file in folder.iterdir():
         check_layout(load(file))
@@ -459,3 +504,4 @@ for seed, choices in enumerate(every_puzzle):
 
 for coins in 1, 12:
     check_longest_line(Puzzle(coins, "unknown", True))
+    check_longest_line(Puzzle(coins, "unknown", True), "--hints")
