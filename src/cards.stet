@@ -36,6 +36,11 @@ pub fn case_card(
   case_count: Size,
   has_hints: Bool,
 ) -> Text {
+  // The only suspects that a question card lists are its own hint, and only if that was asked for.
+  claim before wording.suspect_lines(listed) {
+    has_hints and any Case.hint(hinted) returned hint { hinted == case and hint == listed }
+  }
+
   var slots = List<Html>()
   for index, clue in case.clues {
     notes = if has_hints and index == 0 { hint_lines(case) } else { [] }

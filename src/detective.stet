@@ -14,6 +14,7 @@ pub type Case {
   pub readonly clues: List<Clue>,
   pub readonly task: Task,
 }
+  claim @clues.size > 0
   claim every clue in @clues { is_legal(clue.weighing, @puzzle) }
   claim is_right_answer(@task, @puzzle, @clues)
 
@@ -91,6 +92,32 @@ pub fn Case.suspects_after(self, count: Size) -> List<Suspect> {
 // Returns the suspects that the first weighing leaves, for a beginner's question card. There's no
 // hint if those are the card's answer.
 pub fn Case.hint(self) -> List<Suspect>? {
+  claim if result is some(listed) {
+    every suspect: Suspect { listed.has(suspect) == fits(suspect, @puzzle, @clues[..1]) }
+  }
+
+  // A card only goes without if it asks for suspects, and no later weighing clears any.
+  claim if result is none {
+    @task is not :choose_last_weighing(_) and every suspect: Suspect {
+      fits(suspect, @puzzle, @clues[..1]) == fits(suspect, @puzzle, @clues)
+    }
+  }
+
+  // A hint never misleads, and a member who just copies it doesn't have the answer.
+  claim if result is some(listed) {
+    every suspect: Suspect {
+      if fits(suspect, @puzzle, @clues) { listed.has(suspect) }
+    }
+  }
+
+  claim if result is some(listed) {
+    match @task {
+      :list_suspects(answer) => any suspect in listed { not answer.has(suspect) }
+      :name_coin(answer) => any suspect in listed { suspect != answer }
+      :choose_last_weighing(_) => true
+    }
+  }
+
   suspects = @suspects_after(1)
   remaining = @suspects_after(@clues.size)
   is_answer =

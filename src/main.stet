@@ -174,6 +174,10 @@ fn make_riddle(options: Options, out: cli.File) {
     }
   }
 
+  // The cards and the line have hints exactly when the leader asked for them.
+  claim before cards.case_card(_, _, _, _, has_hints) { has_hints == options.hints }
+  claim before wording.make_again(_, _, has_hints) { has_hints == options.hints }
+
   riddle = options.riddle()
   cases = choose_cases(riddle, options.cases)
   folder.save(out.path(), pictures(riddle, cases, options.hints))
