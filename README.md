@@ -7,6 +7,7 @@ member's own plan.
     stet build -o tmp/false-coin
     tmp/false-coin --out tmp/dozen
     tmp/false-coin --out tmp/nine --coins 9 --fault light --cases 3 --seed 7
+    tmp/false-coin --out tmp/beginners --seed 1 --hints
     tmp/false-coin --out tmp/four --coins 4 --weighings 2 --good-coin
     tmp/false-coin --out tmp/four --coins 4 --weighings 2    # refused: it takes 3
 
@@ -19,6 +20,7 @@ member's own plan.
 | `-w --weighings N` | how many weighings are allowed | the fewest that are enough |
 | `-n --cases N` | how many detective cards to make | 6 |
 | `--seed N` | which plan and cases | a fresh one |
+| `--hints` | show the suspects that each case's first weighing leaves | no hints |
 | `--check FILE` | a member's plan to mark, in place of `--out` | none |
 | `--card N` | with `--check` and `--seed`, the "Finish the job" case that it answers | the plan card |
 
@@ -30,14 +32,24 @@ pictures in the folder, and leaves the rest alone. If something else there has s
 so and changes nothing. A card that you've edited but not renamed may be replaced, so rename it to
 keep it.
 
+For beginners, `--hints` prints the suspects that a case's first weighing leaves, under that
+weighing's caption. With `--seed 1 --hints`, case 2 has this under "left pan sinks":
+
+    may be heavy: 1–4
+    may be light: 5–8
+
+A "Round up the suspects" or "Name the coin" card with only one weighing gets no hint, since that
+would be its answer. Another card that begins with the same result does get it, so hand out the
+one-weighing card first. The plan and the cases are the same as without `--hints`.
+
 Every picture has a line like this in small print, and the printed summary ends with it:
 
     Make again with: --coins 12 --fault unknown --weighings 3 --cases 8 --seed 5
 
 Type those options, with `--out` and any folder, to get that whole set of pictures again. The line
 gives the weighings that the plan card allows, the number of cases that were made, and the seed that
-was used. An older card that only says "Seed 5" needs that seed and the options that it was made
-with, including `--cases`.
+was used. It ends with `--hints` if that was given. An older card that only says "Seed 5" needs that
+seed and the options that it was made with, including `--cases`.
 
 It exits with 1 if the weighings can't be enough, 2 for a wrong option or a bad line in a plan, 3 if
 it can't read, save or print, and 4 if a member's plan isn't right.
@@ -57,7 +69,8 @@ After it comes a weighing, or a coin with `heavy` or `light`. Naming the coin is
 the good coin. Capitals, extra spaces, blank lines and lines that begin with `#` are ignored.
 
 The usual options give the puzzle and the allowed weighings, so you can paste a card's "Make again
-with" options. Nothing is saved. `tmp/false-coin --check ann.txt --coins 9 --fault light` prints:
+with" options. `--hints` is ignored, and nothing is saved.
+`tmp/false-coin --check ann.txt --coins 9 --fault light` prints:
 
     start: 1 2 3 v 4 5 6 splits 9 into 3/3/3
     L: 4 v 5 splits 3 into 1/1/1
@@ -100,6 +113,10 @@ The proofs cover every plan and case that the program makes. They stop where the
 - A case is about that same puzzle, and its answer follows from its clues: the named coin is the
   only one that fits, the list has exactly the suspects that fit, and the last weighing tells all of
   those apart. That every case's clues can really happen is only tested.
+- A hint has exactly the possibilities that fit its case's first weighing, and is never that case's
+  answer. A case only has none if those possibilities are what it asks for. A question card is only
+  given its own case's hint, and only with `--hints`. That it's then printed, in the right words and
+  place, is only tested.
 - No case has another's clues followed by the weighing that the other asks for.
 - When a count shows that the weighings have too few outcomes, no plan at all could succeed. With an
   unknown fault and no good coin, nor could any plan for 1 or 2 coins, or any of 2 weighings for 4
@@ -133,6 +150,10 @@ lines and wording the report are only tested.
   72 puzzles, with two seeds each. It follows the tree's lines across the page, reads the colors by
   the legend, works out each answer from what's drawn, and checks every sentence, so a question card
   can't hold its answer. It measures text as Helvetica or Arial, and other fonts may be wider.
+- That `--hints` adds the hints and its word on the line, and changes no other byte. That script
+  makes each set again with it, and checks each hint against the first balance that's drawn.
+- That without `--hints` the pictures and summaries are as they were before, by a checksum of all 72
+  puzzles with one seed each.
 - That the kinds of case are mixed evenly and come easiest first, and that they only run out when no
   other could be added. All 72 puzzles are tried, and the mix is compared with the best possible.
 - That a save which is cut short leaves pictures of only one riddle, with a disk error or a power
