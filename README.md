@@ -100,47 +100,51 @@ coin that the club lacks, a coin twice, empty or unequal pans, a place that's al
 a place that doesn't directly follow a weighing in the file.
 
 ## What's proved
-The proofs cover every plan and case that the program makes. They stop where the drawing begins.
+The proofs are about the plans, cases and marks that the program works out. Reading the options and
+a member's file is only tested. So are the pictures, the printed words and the exit codes.
+
+Riddles:
+- A riddle has the coins, fault and good coin that the leader chose, and the weighings and seed if
+  those were given.
 - Every weighing has the same number of coins on each pan, and uses only coins that the club has.
   The search checks each weighing for this before it uses it.
-- Whichever coin is false, the plan ends at a leaf that names it and its weight, within the allowed
-  weighings. The outcomes are those of a balance whose heavier pan sinks.
-- The riddle that goes to be drawn has the leader's coins, fault and good coin, and the number of
-  weighings and the seed if those were given. Reading the command line is only tested.
-- The "Make again with" line is made from that riddle and the number of cases that were dealt. The
-  same puzzle and seed, with the weighings that it allows, are accepted and give the same plan. The
-  line's wording, and that it gives the same cases and pictures, are only tested.
-- A case is about that same puzzle, and its answer follows from its clues: the named coin is the
+- Whichever coin is false, the plan names it and its weight within the allowed weighings, on a
+  balance whose heavier pan sinks.
+- These refusals are right, because no plan could succeed: weighings with fewer outcomes than there
+  are possibilities, and, with an unknown fault and no good coin, 1 or 2 coins, or 4 coins in 2
+  weighings. That nothing else is refused, and the number that a refusal says it would take, are
+  only tested.
+- The puzzle, weighings and seed for the "Make again with" line give the same plan again. That the
+  line gives the same cases and pictures is only tested.
+
+Cases:
+- A case is about the riddle's puzzle, and its answer follows from its clues. The named coin is the
   only one that fits, the list has exactly the suspects that fit, and the last weighing tells all of
-  those apart. That every case's clues can really happen is only tested.
-- A hint has exactly the possibilities that fit its case's first weighing, and is never that case's
-  answer. A case only has none if those possibilities are what it asks for. A question card is only
-  given its own case's hint, and only with `--hints`. That it's then printed, in the right words and
-  place, is only tested.
-- No case has another's clues followed by the weighing that the other asks for.
-- When a count shows that the weighings have too few outcomes, no plan at all could succeed. With an
-  unknown fault and no good coin, nor could any plan for 1 or 2 coins, or any of 2 weighings for 4
-  coins. That the command refuses nothing else, and the number that it says it would take, are only
-  tested.
+  those apart. That the clues can really happen is only tested.
+- No case shows the clues of a "Finish the job" in its set, followed by that card's answer.
+- A hint has exactly the possibilities that fit its case's first weighing. It's left out just when
+  it would be that case's answer. It may still be the answer to another case.
+- A question card is only given its own case's hint, and only with `--hints`.
+
+Saving:
 - Nothing is saved or removed unless a riddle was made.
 - A run overwrites no file, and only removes one that it has read and taken for its own picture.
-  Telling its pictures from other files is only tested.
-- A run removes no file after it has begun to write, and writes none after a removal has failed. By
-  its first write it has made as many removals as it found old pictures. That none of them is left
-  is only tested.
+  Telling its pictures from other files is only tested. An edited card counts as its own under any
+  picture's name, such as `case-07.svg`.
+- A run does all its removing before it writes anything, and writes nothing if a removal fails. It
+  removes as many files as it found old pictures. That no old picture is left is only tested.
 
-For a member's plan, the proofs go from the steps that were read to the verdict. Reading the file's
-lines and wording the report are only tested.
-- A plan is called right, and exits with 0, exactly when following it singles out each possibility
-  in time and names nothing else. The count is of just the possibilities for which it does.
+Marking a member's plan:
+- A possibility counts as found exactly when following the plan singles it out, names nothing else,
+  and takes no more than the allowed weighings. A plan is right exactly when all of them are found.
 - A guess gets no credit. If a possibility counts as found, no other shows the same results in the
   allowed weighings.
-- A plan is marked against every possibility of the leader's puzzle, in the weighings that its riddle
-  allows. With `--card`, it's those that fit that case's clues, in one weighing, and the case is a
-  "Finish the job". That it's the case with that number in print is only tested.
+- A plan is marked against every possibility of the leader's puzzle. With `--card`, it's marked
+  against those that fit a "Finish the job" case's clues, and one weighing is allowed. That this is
+  the printed case with that number is only tested.
 - A plan is only accepted if its pans are equal and not empty, and the club has all of its coins.
-- The file isn't read unless the puzzle and the card were accepted, and no report is printed unless
-  the file was.
+- The file is only read once the puzzle and the card are accepted. A file that's unreadable or
+  refused gets no report.
 - Checking never changes a file.
 
 ## What's only tested
@@ -165,6 +169,6 @@ lines and wording the report are only tested.
 - Which lines of a plan are bad, and each place's line in the report, with its splits, "takes" and
   mistakes. A script compares over 1,000 random plans, for every puzzle and for printed cards, with a
   separate model. Up to four coins, "takes" is also compared with trying every weighing.
-- The options and the other exit codes.
+- The options and the exit codes.
 
 Indexes and arithmetic that the compiler couldn't prove safe are checked at run time.
