@@ -52,3 +52,54 @@ These aren't counted as bugs, but each could hurt a user.
 
 Two other known gaps behave as written. An edited card that keeps its name is replaced, as the owner
 has agreed. A killed run can leave neither riddle whole, and a card's line makes either again.
+
+## 2027-01-07, second review, at c5f9d36
+One small bug: `--check` can blame the wrong line. The code hasn't changed since the review above, so
+its bug and questions are still open.
+
+### What was tried
+- 5,336 different pictures, from every puzzle that has a plan, laid out by Chromium in Liberation
+  Sans. No text left its frame, or touched other text or a coin. Two cards and a tree were printed.
+- 1,180 runs compared with builds of earlier versions. They match the one before hints byte for byte,
+  and have the same plans and cases as the one before the "Make again with" line.
+- Two dozen odd folder names, negative and oddly written seeds, and repeated or misspelled options.
+- Plans with typing slips, a byte order mark or UTF-16, and a report or a picture given as the plan.
+- A full disk, a failing removal, rename, sync or lock, a locked folder, a hard link to a card, a file
+  replaced during a run, and a card inside another drawing. No two riddles were mixed.
+
+### Bug
+**A good line is blamed when the line that it follows lacks its colon, and comes later in the file.**
+Run `false-coin --check ann.txt -c 3 -f light` on:
+
+    L: 2 light
+    start 1 v 2
+
+- **Right:** "line 2: it has to begin with a place and a colon". Lines may come in any order, and
+  NOTES.md says "A line isn't blamed for following a place whose own line is bad." With that colon
+  added, the plan is right.
+- **Seen:** "line 1: there's no weighing at start for it to follow", and nothing about line 2.
+  `start; 1 v 2` does the same. The exit code, 2, is right.
+
+### For the owner to decide
+These aren't counted as bugs, but each could hurt a user.
+1. **Should the tree print whole from a browser?** Print `plan-answer.svg` of `--seed 1` to PDF with
+   Chromium's defaults, on Letter paper. It takes two pages, and its right edge is cut off. All 24
+   verdicts, like "Coin 1 is heavy", are lost, so a leaf only shows its weight by its color. The "Make
+   again with" line stops at "--weighi", before the seed. The file is whole, and the cards print whole.
+2. **Should a drawing of your own be kept if a card is pasted into it?** A worksheet called `plan.svg`,
+   with its own text and a copy of `case-01.svg` inside, was replaced without warning, in a folder that
+   no run had used. NOTES.md counts such a file as the command's own, but rule 7 suggests otherwise.
+   A file that's saved over `plan.svg` in the moment after a run has read it is lost too.
+3. **May a hint name the coin on a "Name the coin" card?** With `-c 3 --seed 6 --hints`, case 4 asks
+   "Which coin is false, and is it heavy or light?", and shows "may be heavy: 3" and "may be light: 3".
+   The hint is exact, but it's half of the answer. This was seen with 3 to 5 coins of unknown fault.
+4. **Should answers stay private when a set is made again?** After `chmod 600 cards/*answer.svg`, making
+   the set again with `--hints` leaves the answers readable by everyone, under the usual umask.
+5. **Are any cards in print from before 085d0ed?** That commit changed the deal on purpose, before rule
+   10 was made. With `-c 9 -f light`, 51 of seeds 0 to 99 now give other cards than the first version
+   did, though README.md says that an older card only needs its seed and options. With those seeds,
+   the default puzzle is unchanged.
+
+The first review's question about CR line ends also applies to U+2028 and a vertical tab: after a
+comment, they hide the step that follows. One known gap behaves as written: if the first write fails,
+the folder is left with no pictures, and the run exits with 3.
