@@ -551,6 +551,13 @@ test "a folder that an earlier version wrote is replaced" with scenarios {
   })
 }
 
+fn name_taken(name: Str) -> CommandResult {
+  CommandResult {
+    exit_code: 3,
+    stderr: "false-coin: {name} isn't one of this command's pictures, so nothing was changed. Move it, or choose another folder.\n",
+  }
+}
+
 test "someone else's file with a card's name is kept, and so is the old riddle" with scenarios {
   name = each("plan.svg", "case-01-answer.svg", "case-17.svg")
   with_tool(() => {
@@ -559,10 +566,23 @@ test "someone else's file with a card's name is kept, and so is the old riddle" 
     result = run_command("-o club --seed 2")
     expect read_file("club/{name}") == "<svg>Our floor plan</svg>"
     expect seed_on(saved("case-06.svg")) == "1"
-    expect result == CommandResult {
-      exit_code: 3,
-      stderr: "false-coin: {name} isn't one of this command's pictures, so nothing was changed. Move it, or choose another folder.\n",
-    }
+    expect result == name_taken(name)
+  })
+}
+
+test "a card that's renamed to another case is kept, and so is the old riddle" with scenarios {
+  (made_with, from, to, run_with) = each(
+    ("--seed 1", "case-02.svg", "case-07.svg", "--seed 1"),
+    ("--seed 1 -n 10", "case-10-answer.svg", "case-01-answer.svg", "-c 9 -f light --seed 1"),
+  )
+
+  with_tool(() => {
+    expect run_command("-o club {made_with}").exit_code == 0
+    card = saved(from).replace("Cross out the coins that you can clear.", "Work in pairs.")
+    write_file("club/{to}", card)
+    before = pictures_in("club")
+    expect run_command("-o club {run_with}") == name_taken(to)
+    expect pictures_in("club") == before
   })
 }
 
