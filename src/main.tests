@@ -1,5 +1,6 @@
 // These tests run the real main on a simulated machine.
 import crc
+import system { FakeDisk }
 import server/scenarios { CommandResult, check_concurrent, read_file, run_command, write_file }
 import ./helpers { every_puzzle }
 
@@ -584,6 +585,57 @@ test "a card that's renamed to another case is kept, and so is the old riddle" w
     expect run_command("-o club {run_with}") == name_taken(to)
     expect pictures_in("club") == before
   })
+}
+
+// Returns pictures of every kind, from today's version and an earlier one. Case 1's number is the
+// start of case 10's.
+fn sample_pictures() -> List<Picture> {
+  riddle = Riddle(Puzzle { coins: 12, fault: :heavy }, none, seed: 1)
+  todays = pictures(riddle, choose_cases(riddle, 10), has_hints: false)
+  expect todays.size == 22
+  todays + earlier_pictures.map(((name, contents)) => Picture { name, svg: contents.utf8_lossy() })
+}
+
+fn title_of(picture: Picture) -> Text {
+  (picture.svg.cut_text("<title>").1 else panic("every picture has a title")).cut('<').0
+}
+
+// Returns files that a leader might make from `card`, and save under the name of `other`.
+fn made_from(card: Picture, other: Picture) -> List<Text> {
+  title = "<title>{title_of(card)}</title>"
+  retitled = card.svg.replace(title, "<title>{title_of(other)}</title>")
+  [
+    card.svg,
+    card.svg.replace(title, ""),
+    card.svg.replace(">{title_of(card)}</text>", ">{title_of(other)}</text>"),
+    card.svg.replace(title_of(card), ""),
+    retitled,
+    retitled.replace(title_of(card), "Warm-up"),
+    "<svg><text>Thursday</text>{card.svg}</svg>",
+    "<svg>{card.svg}{other.svg}</svg>",
+    "<svg>{other.svg}{card.svg}</svg>",
+    "<svg>{other.svg}{card.svg.replace(title, "")}</svg>",
+  ]
+}
+
+test "any picture is replaced under its own name, and kept under any other, even in a drawing"
+    with Fs, Disk, FileInfo, FileControl = FakeDisk.new() {
+  set_time_limit(120s)
+  samples = sample_pictures()
+  named = each(samples)
+  file: Path = "club/{named.name}"
+  io.make_folders("club")
+  for card in samples.filter(card => card.name != named.name) {
+    for mine in made_from(card, named) {
+      io.save(file, mine)
+      expect folder.save("club", samples[..2]) fails NameTaken { name: named.name }
+      expect io.read_text(file) == mine and io.list_names("club") == [named.name]
+    }
+  }
+
+  io.save(file, named.svg)
+  folder.save("club", [])
+  expect io.list_names("club").is_empty()
 }
 
 test "a refusal leaves the old riddle in place" with scenarios {
