@@ -29,6 +29,7 @@
 13. A hint lists exactly the possibilities that fit its card's first weighing.
 14. Without `--hints`, every picture, summary and report is as it was before there were hints, byte
     for byte.
+15. A run never removes or overwrites a card whose heading doesn't go with its name.
 
 ## Other rules
 - Exactly one coin is false. "No coin is false" is never a possibility.
@@ -62,9 +63,10 @@
   `--check` ignores it.
 - A run that's cut short may leave some pictures missing, but never pictures of two riddles. The
   earlier riddle isn't put back, and a run that's killed may leave a hidden `.saving~` file.
-- A file counts as the command's own if it has a picture's name, the game's title and a coin as the
-  command draws it. So a card that's been edited may be replaced, unless it's renamed. A folder
-  that an earlier version wrote is replaced too.
+- A file counts as the command's own if it has a picture's name, the game's title, and a coin and a
+  heading as the command draws them, and every heading in it goes with its name. An SVG `<title>` is
+  a heading too, and so are any words that read like a picture's. A folder that an earlier version
+  wrote is replaced.
 - A plan that singles out a coin, and then weighs again beyond the limit, hasn't found that coin in
   time, because it uses more weighings than the card allows.
 - If a plan has several bad lines, the first in the file is reported. A line isn't blamed for

@@ -27,10 +27,14 @@ member's own plan.
 `plan.svg` asks for a plan, and `plan-answer.svg` is the complete tree of pictured weighings. Each
 `case-NN.svg` shows the results along one branch, and asks the club to round up the suspects, name
 the coin, or choose the last weighing. Its answer is in `case-NN-answer.svg`. The cases show parts
-of the plan, so hand them out after the plan card, or as hints. A run replaces the earlier riddle's
-pictures in the folder, and leaves the rest alone. If something else there has such a name, it says
-so and changes nothing. A card that you've edited but not renamed may be replaced, so rename it to
-keep it.
+of the plan, so hand them out after the plan card, or as hints.
+
+A run replaces the earlier riddle's pictures in the folder, and leaves the rest alone. It only takes
+a picture for its own if the heading goes with the file's name: the plan or that case's number, and
+question or answer. If anything else has a picture's name, such as case 2 renamed to `case-07.svg`,
+the run names it, changes nothing and exits with 3. That rule has a limit: a card whose heading still
+goes with its name may be replaced, even if you've edited it or made it part of a larger drawing. To
+keep one, give it a name that no picture has. `my-card.svg` is always safe.
 
 For beginners, `--hints` prints the suspects that a case's first weighing leaves, under that
 weighing's caption. With `--seed 1 --hints`, case 2 has this under "left pan sinks":
@@ -128,9 +132,8 @@ Cases:
 
 Saving:
 - Nothing is saved or removed unless a riddle was made.
-- A run overwrites no file, and only removes one that it has read and taken for its own picture.
-  Telling its pictures from other files is only tested. An edited card counts as its own under any
-  picture's name, such as `case-07.svg`.
+- A run overwrites no file, and only removes one that it has read and taken for its own picture of
+  that name. Telling its pictures from other files, and reading their headings, are only tested.
 - A run does all its removing before it writes anything, and writes nothing if a removal fails. It
   removes as many files as it found old pictures. That no old picture is left is only tested.
 
@@ -160,6 +163,8 @@ Marking a member's plan:
   puzzles with one seed each.
 - That the kinds of case are mixed evenly and come easiest first, and that they only run out when no
   other could be added. All 72 puzzles are tried, and the mix is compared with the best possible.
+- That a card under another picture's name is kept. Each picture of a set of ten cases, and of an
+  earlier version's set, is tried under every other name, alone, edited and in a larger drawing.
 - That a save which is cut short leaves pictures of only one riddle, with a disk error or a power
   cut at each step, and that two runs at once don't mix their cards.
 - That a picture's line makes the whole set again, byte for byte, with generated options and for all

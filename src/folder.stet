@@ -3,7 +3,7 @@ import io
 
 pub data Picture { name: Text, svg: Text }
 
-// Something that no run made has a picture's name.
+// Something has a picture's name that no run gave it.
 pub data NameTaken { name: Text }
 
 pub const plan_name = "plan.svg"
@@ -16,10 +16,14 @@ pub fn case_answer_name(number: Int) -> Text { "case-{number.zero_pad(2)}-answer
 // first, so that even a run that's cut short can't leave a card beside another riddle's answer.
 // If something else has a picture's name, it fails with NameTaken before it changes anything.
 pub fn save(folder: Path, pictures: [Picture]) {
-  // Nobody else's file is lost. One is only removed once it has been read and found to be ours, and
-  // `save_new` can't overwrite anything.
+  // Nobody else's file is lost. One is only removed once it has been read and found to be our
+  // picture of that name, and `save_new` can't overwrite anything.
   claim before io.remove(removed, _) {
-    any io.read(file, _) returned contents { file == removed and is_our_picture(contents) }
+    any io.read(file, _) returned contents {
+      file == removed and any is_our_picture(name, judged) returned is_ours {
+        is_ours and judged == contents and removed == file_in(folder, name)
+      }
+    }
   }
 
   // Nothing is removed once a new picture has been written, and nothing is written after a removal
@@ -50,8 +54,8 @@ pub fn save(folder: Path, pictures: [Picture]) {
     invariant earlier.size == present[..index].count(each => is_picture_name(each.name))
 
     if not is_picture_name(entry.name) { continue }
-    file: Path = "{folder}/{entry.name}"
-    if entry.stat.kind != :file or not is_our_picture(io.read(file)) {
+    file = file_in(folder, entry.name)
+    if entry.stat.kind != :file or not is_our_picture(entry.name, io.read(file)) {
       fail NameTaken { name: entry.name }
     }
 
@@ -64,13 +68,51 @@ pub fn save(folder: Path, pictures: [Picture]) {
     io.remove(file)
   }
 
-  for picture in pictures { io.save_new("{folder}/{picture.name}", picture.svg) }
+  for picture in pictures { io.save_new(file_in(folder, picture.name), picture.svg) }
 }
 
-// Every picture that a run writes has the game's name on it, and at least one of its coins.
-fn is_our_picture(contents: [u8]) -> Bool {
-  contents.contains(">Find the False Coin") and contents.contains(`<g class="coin" transform=`)
+fn file_in(folder: Path, name: Str) -> Path { "{folder}/{name}" }
+
+// Every version has printed its headings in this size, and nothing else.
+const heading_size = `font-size="28"`
+
+// Every picture that a run writes has the game's name on it, at least one of its coins, and a
+// heading that goes with its name. A larger drawing may have several headings, and all of them
+// count.
+fn is_our_picture(name: Str, contents: [u8]) -> Bool {
+  contents.contains(">Find the False Coin")
+    and contents.contains(`<g class="coin" transform=`)
+    and contents.contains(heading_size)
+    and headings(contents.utf8_lossy()).all(heading => name_for(heading) == name)
 }
+
+// Returns the titles, the printed headings, and any other words that read like a picture's heading.
+fn headings(svg: Str) -> List<Str> {
+  var found = List<Str>()
+  for element in svg.split('<') {
+    (tag, some(words)) = element.cut('>') else continue
+    if tag == "title" or tag.contains(heading_size) or name_for(words) is not none {
+      found.push(words)
+    }
+  }
+
+  found
+}
+
+// Returns the name that a picture with this heading is saved under.
+fn name_for(heading: Str) -> Text? {
+  if heading == "Make a plan" { return plan_name }
+  if heading.starts_with("Answer: a plan with ") { return plan_answer_name }
+  if heading.strip_prefix("Answer to case ") is some(rest) {
+    return case_answer_name(try case_number(rest))
+  }
+
+  (label, some(_)) = heading.cut(':') else return none
+  case_name(try case_number(try label.strip_prefix("Case ")))
+}
+
+// Reads "3 of 8", or an earlier version's "3".
+fn case_number(words: Str) -> Int? { words.cut_text(" of ").0.parse_digits(10) }
 
 fn is_picture_name(name: Str) -> Bool {
   if name == plan_name or name == plan_answer_name { return true }

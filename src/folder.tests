@@ -6,10 +6,20 @@ with Fs, Disk, FileInfo, FileControl = FakeDisk.new()
 // Returns the pictures of a riddle with this many cases. Each holds just the riddle's name, and
 // what marks it as ours.
 fn riddle_named(riddle: Str, cases: Int) -> List<Picture> {
-  var names: List<Text> = [plan_name, plan_answer_name]
-  for number in 1..=cases { names.extend([case_name(number), case_answer_name(number)]) }
-  svg = "<text>Find the False Coin, {riddle}</text><g class=\"coin\" transform=\"scale(1)\"/>"
-  names.map(name => Picture { name, svg })
+  var headed: List<(Text, Text)> = [
+    (plan_name, "Make a plan"),
+    (plan_answer_name, "Answer: a plan with 3 weighings"),
+  ]
+  for number in 1..=cases {
+    headed.push((case_name(number), "Case {number} of {cases}: Name the coin"))
+    headed.push((case_answer_name(number), "Answer to case {number} of {cases}"))
+  }
+
+  body = "<text>Find the False Coin, {riddle}</text><g class=\"coin\" transform=\"scale(1)\"/>"
+  headed.map(((name, heading)) => Picture {
+    name,
+    svg: "<text font-size=\"28\">{heading}</text>{body}",
+  })
 }
 
 // Returns what a visitor sees in the folder, which leaves out the hidden file of an unfinished

@@ -615,6 +615,7 @@ fn made_from(card: Picture, other: Picture) -> List<Text> {
     "<svg>{card.svg}{other.svg}</svg>",
     "<svg>{other.svg}{card.svg}</svg>",
     "<svg>{other.svg}{card.svg.replace(title, "")}</svg>",
+    "<svg>{other.svg}{card.svg.replace(title, "").replace(`"`, "'")}</svg>",
   ]
 }
 
