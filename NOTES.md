@@ -18,7 +18,8 @@
 6. The pictures show what really happens: the right coins on each pan, and the heavier pan down.
 7. A run never removes or overwrites a file of mine that isn't one of its pictures.
 8. If I run the command with the "Make again with" line from any picture, and any folder, I get that
-   whole set of pictures again, byte for byte.
+   whole set of pictures again, byte for byte. Only a tree's bytes may differ from an earlier
+   version's, and it still shows the same plan.
 9. Question cards and the printed summary hold no answers, except that a lone coin is said to be
    false.
 10. Any options and seed give the same plan and the same cases, in the same order, as they always
@@ -28,8 +29,10 @@
 12. Checking never changes a file.
 13. A hint lists exactly the possibilities that fit its card's first weighing.
 14. Without `--hints`, every picture, summary and report is as it was before there were hints, byte
-    for byte.
+    for byte, except that a tree only has to look the same on screen.
 15. A run never removes or overwrites a card whose heading doesn't go with its name.
+16. With Chromium's defaults, on Letter or A4, every tree prints whole on one page, with its "Make
+    again with" line.
 
 ## Other rules
 - Exactly one coin is false. "No coin is false" is never a possibility.

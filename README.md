@@ -27,7 +27,8 @@ member's own plan.
 `plan.svg` asks for a plan, and `plan-answer.svg` is the complete tree of pictured weighings. Each
 `case-NN.svg` shows the results along one branch, and asks the club to round up the suspects, name
 the coin, or choose the last weighing. Its answer is in `case-NN-answer.svg`. The cases show parts
-of the plan, so hand them out after the plan card, or as hints.
+of the plan, so hand them out after the plan card, or as hints. With Chromium's defaults, the tree
+prints whole on one page of Letter or A4.
 
 A run replaces the earlier riddle's pictures in the folder, and leaves the rest alone. It only takes
 a picture for its own if the heading goes with the file's name: the plan or that case's number, and
@@ -160,7 +161,9 @@ Marking a member's plan:
 - That `--hints` adds the hints and its word on the line, and changes no other byte. That script
   makes each set again with it, and checks each hint against the first balance that's drawn.
 - That without `--hints` the pictures and summaries are as they were before, by a checksum of all 72
-  puzzles with one seed each.
+  puzzles with one seed each. It leaves out the tree's one line that only applies to printing.
+- That every puzzle's tree prints whole on one page. A script prints them with Chromium, on Letter
+  and A4, and reads back the PDF. It's skipped if there's no Chromium. Other browsers aren't tried.
 - That the kinds of case are mixed evenly and come easiest first, and that they only run out when no
   other could be added. All 72 puzzles are tried, and the mix is compared with the best possible.
 - That a card under another picture's name is kept. Each picture of a set of ten cases, and of an

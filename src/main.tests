@@ -154,7 +154,10 @@ fn options_for(puzzle: Puzzle) -> Text {
   "-c {puzzle.coins} -f {puzzle.fault.name}{if puzzle.has_good_coin { " -g" } else { "" }}"
 }
 
-// The checksum comes from the last version that had no hints.
+const print_style = `<style>@media print { svg:root { width: 100%; height: 100% } }</style>`
+
+// The checksum comes from the last version that had no hints. Since then, a tree has gained one
+// line, which does nothing on screen.
 test "without hints, every puzzle's pictures and summary are as they were" with scenarios {
   set_time_limit(120s)
   with_tool(() => {
@@ -162,7 +165,15 @@ test "without hints, every puzzle's pictures and summary are as they were" with 
     for seed, puzzle in every_puzzle() {
       checksum =
         crc.crc32(checksum, run_command("-o {seed} {options_for(puzzle)} --seed {seed}").stdout)
-      for name, picture in pictures_in("{seed}") { checksum = crc.crc32(checksum, name + picture) }
+      for name, picture in pictures_in("{seed}") {
+        on_screen = if name == "plan-answer.svg" {
+          picture.replace("{print_style}\n", "")
+        } else {
+          picture
+        }
+
+        checksum = crc.crc32(checksum, name + on_screen)
+      }
     }
 
     expect checksum == 2585491422

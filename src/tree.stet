@@ -20,6 +20,13 @@ const box_width = 216
 const leaf_width = 160
 const branch_length = 128
 
+// A browser only shrinks a large picture so far to print it, and then cuts it off. This makes the
+// picture as large as the paper, and its viewBox then scales the tree to fit.
+const fit_to_paper: Html = """
+  <style>@media print \{ svg:root \{ width: 100%; height: 100% } }</style>
+
+  """
+
 // A drawn part of the tree. A branch joins it on its left edge, `joint` below its top.
 data Subtree { picture: Html, height: Int, joint: Int }
 
@@ -30,6 +37,7 @@ pub fn picture(riddle: Riddle, case_count: Size, has_hints: Bool) -> Text {
   height = header_height + root.height + margin
   title = "Answer: a plan with {wording.weighings(depth)}"
   svg.document(title, width, height, [
+    fit_to_paper,
     svg.text(title, Point { x: margin, y: 58 }, Style { size: 28, is_bold: true }),
     svg.text(
       "Find the False Coin",
