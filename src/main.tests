@@ -947,3 +947,29 @@ test "any other card is a wrong option, with or without a file" with scenarios {
     expect checked("start: 9 v 10\n", options) == CommandResult { exit_code: 2, stderr }
   })
 }
+
+const card_lacks_options = CommandResult {
+  exit_code: 2,
+  stderr: "false-coin: --card needs --check, --coins, --fault, --cases and --seed (see --help)\n",
+}
+
+test "an answer isn't marked against another set's card when an option is forgotten"
+    with scenarios {
+  stdout = """
+    start: 7 v 8 splits 3 into 1/1/1
+    L: coin 7 is heavy
+    E: coin 1 is light
+    R: coin 8 is heavy
+    Right: 3 of 3 found in time.
+
+    """
+
+  with_tool(() => {
+    expect checked("start: 7 v 8\n", "--card 6 -c 12 -f unknown -n 7 --seed 1")
+      == CommandResult { exit_code: 0, stdout }
+    expect checked("start: 7 v 8\n", "--card 6 --seed 1") == card_lacks_options
+    expect checked("start: 7 v 8\n", "--card 6 --coins 12 --fault unknown --seed 1")
+      == card_lacks_options
+    expect checked("start: 4 v 5\n", "--card 6 --coins 9 --cases 6 --seed 1") == card_lacks_options
+  })
+}
