@@ -973,3 +973,27 @@ test "an answer isn't marked against another set's card when an option is forgot
     expect checked("start: 4 v 5\n", "--card 6 --coins 9 --cases 6 --seed 1") == card_lacks_options
   })
 }
+
+test "--card needs all five options, long or short, even where the default would do"
+    with scenarios {
+  typed = [
+    each("", "--check plan.txt"),
+    each("", "-c 12", "--coins 12"),
+    each("", "-f unknown", "--fault unknown"),
+    each("", "-n 6", "--cases 6"),
+    each("", "--seed 1"),
+  ].filter(part => not part.is_empty())
+
+  command = "--card 6 {typed.join(" ")}"
+  with_tool(() => {
+    refusal = run_command("{command} -w 2")
+    unread = run_command(command)
+    write_file("plan.txt", "start: 2 v 4\n")
+    results = [refusal, unread, run_command(command)]
+    if typed.size == 5 {
+      expect results.map(result => result.exit_code) == [1, 3, 0]
+    } else {
+      for result in results { expect result == card_lacks_options }
+    }
+  })
+}
