@@ -22,7 +22,7 @@ member's own plan.
 | `--seed N` | which plan and cases | a fresh one |
 | `--hints` | show the suspects that each case's first weighing leaves | no hints |
 | `--check FILE` | a member's plan to mark, in place of `--out` | none |
-| `--card N` | with `--check` and `--seed`, the "Finish the job" case that it answers | the plan card |
+| `--card N` | with `--check`, `-c`, `-f`, `-n` and `--seed`, the "Finish the job" case that it answers | the plan card |
 
 `plan.svg` asks for a plan, and `plan-answer.svg` is the complete tree of pictured weighings. Each
 `case-NN.svg` shows the results along one branch, and asks the club to round up the suspects, name
@@ -100,6 +100,10 @@ then after the card's clues, and one weighing is allowed:
 
     tmp/false-coin --check bo.txt --card 7 --coins 12 --fault unknown --weighings 3 --cases 8 --seed 5
 
+`--card` needs `--check`, `--coins`, `--fault`, `--cases` and `--seed`, in long or short form, even
+where the default would do. `--weighings` is optional. A forgotten `--good-coin` can't be noticed,
+and the answer may then be marked against another card, so copy the whole line.
+
 A bad line gets its number and the reason, and no report. A line is bad if it has another form, a
 coin that the club lacks, a coin twice, empty or unequal pans, a place that's already been given, or
 a place that doesn't directly follow a weighing in the file.
@@ -144,8 +148,9 @@ Marking a member's plan:
 - A guess gets no credit. If a possibility counts as found, no other shows the same results in the
   allowed weighings.
 - A plan is marked against every possibility of the leader's puzzle. With `--card`, it's marked
-  against those that fit a "Finish the job" case's clues, and one weighing is allowed. That this is
-  the printed case with that number is only tested.
+  against those that fit a "Finish the job" case's clues, and one weighing is allowed. That case is
+  dealt with the coins, fault, number of cases and seed that were typed, and never with a default.
+  That it's the printed case with that number is only tested.
 - A plan is only accepted if its pans are equal and not empty, and the club has all of its coins.
 - The file is only read once the puzzle and the card are accepted. A file that's unreadable or
   refused gets no report.

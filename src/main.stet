@@ -21,6 +21,11 @@ import ./wording
 // A seed that the program picks is short enough to copy from a card.
 const fresh_seeds = 100_000
 
+// These aren't defaults of the fields below, because --card has to know which options were typed.
+const default_coins = 12
+const default_fault = Fault.unknown
+const default_cases = 6
+
 // Makes a riddle about finding one false coin with a two-pan balance, as SVG cards with answers.
 // Or, with --check, marks a member's plan. Its file has a line for each step, in any order:
 //   start: 1 2 3 v 4 5 6
@@ -30,17 +35,22 @@ const fresh_seeds = 100_000
 // G is the good coin. Checking exits with 0 if the plan is right, and 4 if it isn't.
 data Options {
   out: cli.File?,  // the folder to save the pictures in (required, except with --check)
-  coins: CoinCount = 12,  // how many coins may be the false one
-  fault: Fault = :unknown,  // what the club is told about the false coin
+  coins: CoinCount?,  // how many coins may be the false one (12 by default)
+  fault: Fault?,  // what the club is told about the false coin (unknown by default)
   good_coin: Bool,  // allow one more coin, which is known to be good
   weighings: WeighingCount?,  // how many weighings to allow (default: the fewest that are enough)
-  cases: CaseCount = 6,  // how many detective cards to make
+  cases: CaseCount?,  // how many detective cards to make (6 by default)
   seed: Int?,  // repeat the cards that have this seed, if the other options match
   hints: Bool,  // show the suspects that a case's first weighing leaves, unless they're its answer
   check: cli.File?,  // mark the plan in this file, and save nothing
-  card: Int?,  // with --check and --seed, mark an answer to this "Finish the job" case
+  card: Int?,  // with --check, -c, -f, -n and --seed, mark an answer to this "Finish the job" case
 }
-  where card is none or (check is not none and seed is not none), "--card needs --check and --seed",
+  where card is none
+      or (check is not none
+        and coins is not none
+        and fault is not none
+        and cases is not none
+        and seed is not none), "--card needs --check, --coins, --fault, --cases and --seed",
     out is not none or check is not none, "--out is needed",
     out is none or check is none, "--out can't go with --check, which saves nothing"
 
@@ -61,13 +71,22 @@ claim before io.write_stdout(_) { folder.save returned _ or mark_plan returned _
 claim never uses files except [folder.save, Attempt.read]
 
 spec fn Options.describes(self, puzzle: Puzzle) -> Bool {
-  puzzle.coins == @coins and puzzle.fault == @fault and puzzle.has_good_coin == @good_coin
+  puzzle.coins == (@coins else default_coins)
+    and puzzle.fault == (@fault else default_fault)
+    and puzzle.has_good_coin == @good_coin
 }
 
 fn Options.riddle(self) -> Riddle {
-  puzzle = Puzzle { coins: @coins, fault: @fault, has_good_coin: @good_coin }
+  puzzle = Puzzle {
+    coins: @coins else default_coins,
+    fault: @fault else default_fault,
+    has_good_coin: @good_coin,
+  }
+
   Riddle(puzzle, @weighings, @seed else Random.below(fresh_seeds))
 }
+
+fn Options.case_count(self) -> CaseCount { @cases else default_cases }
 
 // --card gave the number of another kind of case, or of none in the set.
 data WrongCard { number: Int }
@@ -88,11 +107,13 @@ fn Options.job(self) -> Job {
   }
 
   // A card comes from the same deal as when it was drawn, and leaves the suspects that fit its
-  // clues.
+  // clues. That deal goes by what the leader typed, and never by a default.
   claim before choose_cases(dealt_from, count) {
-    @describes(dealt_from.puzzle)
-      and (@seed is none or @seed == dealt_from.seed)
-      and count == @cases
+    @coins == dealt_from.puzzle.coins
+      and @fault == dealt_from.puzzle.fault
+      and @good_coin == dealt_from.puzzle.has_good_coin
+      and @seed == dealt_from.seed
+      and @cases == count
   }
 
   claim if succeeds and @card is some(n) {
@@ -108,7 +129,7 @@ fn Options.job(self) -> Job {
   riddle = @riddle()
   puzzle = riddle.puzzle
   number = @card else return Job { puzzle, suspects: puzzle.suspects(), allowed: riddle.allowed }
-  cases = choose_cases(riddle, @cases)
+  cases = choose_cases(riddle, @case_count())
   if not (1 <= number <= cases.size) { fail WrongCard { number } }
   case = cases[number - 1]
   if case.task is not :choose_last_weighing(_) { fail WrongCard { number } }
@@ -155,7 +176,7 @@ fn make_riddle(options: Options, out: cli.File) {
     options.describes(asked) and limit == options.weighings
   }
 
-  claim before choose_cases(_, count) { count == options.cases }
+  claim before choose_cases(_, count) { count == options.case_count() }
   claim before pictures(drawn, _, _) {
     options.describes(drawn.puzzle)
       and (options.weighings is none or options.weighings == drawn.allowed)
@@ -179,7 +200,7 @@ fn make_riddle(options: Options, out: cli.File) {
   claim before wording.make_again(_, _, has_hints) { has_hints == options.hints }
 
   riddle = options.riddle()
-  cases = choose_cases(riddle, options.cases)
+  cases = choose_cases(riddle, options.case_count())
   folder.save(out.path(), pictures(riddle, cases, options.hints))
   io.write_stdout(summary(riddle, cases, options, out.text()))
 }
@@ -222,7 +243,7 @@ fn summary(riddle: Riddle, cases: [Case], options: Options, folder_name: Str) ->
   }
 
   text.add("Each card's answer is beside it, in NAME-answer.svg.\n")
-  if cases.size < options.cases {
+  if cases.size < options.case_count() {
     text.add("The plan ran out of detective cases after {cases.size}.\n")
   }
 

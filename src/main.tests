@@ -515,9 +515,9 @@ test "a wrong command line exits with 2" with scenarios {
   (arguments, message) = each(
     ("", "--out is needed"),
     ("-o club --check plan.txt", "--out can't go with --check, which saves nothing"),
-    ("-o club --seed 5 --card 5", "--card needs --check and --seed"),
-    ("--check plan.txt --card 5", "--card needs --check and --seed"),
-    ("--seed 5 --card 5", "--card needs --check and --seed"),
+    ("-o club --seed 5 --card 5", "--card needs --check, --coins, --fault, --cases and --seed"),
+    ("--check plan.txt --card 5", "--card needs --check, --coins, --fault, --cases and --seed"),
+    ("--seed 5 --card 5", "--card needs --check, --coins, --fault, --cases and --seed"),
     ("-o club -c 0", "--coins must be 1 to 12"),
     ("-o club -c 13", "--coins must be 1 to 12"),
     ("-o club -w -1", "--weighings must be at least 0"),
@@ -924,7 +924,7 @@ test "checking ignores --hints" with scenarios {
 
 test "a card allows one weighing, however many the riddle does" with scenarios {
   with_tool(() => {
-    result = checked("start: 8 v 1\nE: 6 v 7\n", "-w 5 -n 8 --seed 5 --card 7")
+    result = checked("start: 8 v 1\nE: 6 v 7\n", "-c 12 -f unknown -w 5 -n 8 --seed 5 --card 7")
     expect result.exit_code == 4
     expect result.stdout == """
       start: 8 v 1 splits 3 into 0/2/1; mistake: E takes 1 more, with 0 left
