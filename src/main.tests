@@ -885,6 +885,27 @@ test "bytes that aren't UTF-8 only matter outside a comment" with scenarios {
   })
 }
 
+test "a comment stops at any line end, and line numbers count them all" with scenarios {
+  stdout = """
+    start: 1 v 2 splits 3 into 1/1/1
+    L: coin 2 is light
+    E: coin 3 is light
+    R: coin 1 is light
+    Right: 3 of 3 found in time.
+
+    """
+
+  mixed = "# Ann\r\n# nine coins\u{2028}start: 1 2 3 v 4 5 6\r# left\u{b}L: 4 v 5\n# level\u{2029}E: 7 8 v 9\n"
+  with_tool(() => {
+    expect checked("# Ann\rstart: 1 v 2\r", "-c 3 -f light")
+      == CommandResult { exit_code: 0, stdout }
+    expect checked(mixed, "-c 9 -f light") == CommandResult {
+      exit_code: 2,
+      stderr: "false-coin: line 7: the pans have different numbers of coins.\n",
+    }
+  })
+}
+
 test "a card's answer starts after its clues" with scenarios {
   plan = "start: 8 12 v 6 1\n"
 
