@@ -72,3 +72,47 @@ test "the first bad line is reported, and a line isn't blamed for following a ba
   expect Attempt.parse("L: 1 v 2\nstart: 1 2 v 3", nine) fails BadLine { number: 2, .. }
   expect Attempt.parse("LL: 1 v 2\nL: 1 v 2", nine) fails BadLine { number: 2, .. }
 }
+
+table LineEnd         | written: Str {
+  line_feed           | "\n"
+  carriage_return     | "\r"
+  both                | "\r\n"
+  vertical_tab        | "\u{b}"
+  form_feed           | "\u{c}"
+  next_line           | "\u{85}"
+  line_separator      | "\u{2028}"
+  paragraph_separator | "\u{2029}"
+}
+
+// The comment's letters share bytes with U+0085 and U+2028.
+table Ignored | written: Str {
+  empty       | ""
+  spaces      | " \t"
+  comment     | "# Åsa… ‧ ¨ start: 1 v 2"
+}
+
+// Writes a line for each item. CR and then LF would be one end, so a space keeps those apart.
+fn file_of(lines: [(Str, LineEnd)]) -> Text {
+  var text = ""
+  for (line, end) in lines {
+    text.add(line)
+    if text.ends_with("\r") and end == :line_feed { text.add(" ") }
+    text.add(end.written)
+  }
+
+  text
+}
+
+test "a plan's steps, and its bad line's number, are the same with any mix of line ends" (
+  ignored: List<(Ignored, LineEnd)>,
+) {
+  gap: List<(Str, LineEnd)> = ignored.map(((line, end)) => (line.written, end))
+  expected = Attempt.parse("start: 1 v 2\nL: 2 light", nine)
+  for first in LineEnd.all {
+    for second in LineEnd.all {
+      text = file_of(gap + [("start: 1 v 2", first)] + gap + [("L: 2 light", second)])
+      expect Attempt.parse(text, nine) == expected
+      expect complaint("{text}R: v") == "line {2 * gap.size + 3}: a pan is empty."
+    }
+  }
+}

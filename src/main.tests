@@ -876,7 +876,12 @@ test "a plan that can't be read exits with 3, unless the puzzle is refused first
 
 test "bytes that aren't UTF-8 only matter outside a comment" with scenarios {
   with_tool(() => {
-    write_file("plan.txt", concat(["# Zo", [0xeb], "\nstart: 1 v 2\n"]))
+    write_file("plan.txt", concat([
+      "# Zo",
+      [0xeb],
+      each("\n", "\r", "\u{85}", "\u{2028}"),
+      "start: 1 v 2\n",
+    ]))
     expect run_command("--check plan.txt -c 3 -f heavy").exit_code == 0
 
     write_file("plan.txt", concat(["start: 1 v 2", [0xeb]]))
