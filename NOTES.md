@@ -29,10 +29,12 @@
 12. Checking never changes a file.
 13. A hint lists exactly the possibilities that fit its card's first weighing.
 14. Without `--hints`, every picture, summary and report is as it was before there were hints, byte
-    for byte, except that a tree only has to look the same on screen, and `--card` needs five options.
+    for byte, except that a tree only has to look the same on screen, and checking follows
+    today's rules for `--card`'s options and for line ends.
 15. A run never removes or overwrites a card whose heading doesn't go with its name.
 16. With Chromium's defaults, on Letter or A4, every tree prints whole on one page, with its "Make
     again with" line.
+17. A plan's report, or its bad line's number, is the same whichever line ends it uses.
 
 ## Other rules
 - Exactly one coin is false. "No coin is false" is never a possibility.
@@ -78,7 +80,6 @@
   coin 0, and `07` is coin 7.
 - Spaces around a line's colon are optional, and tabs and no-break spaces count as spaces. A place
   has no spaces in it, `v` needs one on each side, and a `#` after a step makes the line bad.
-- A plan is read as UTF-8, with Unix or Windows line ends. Other bytes are harmless in a comment, and
-  make any other line bad.
+- A plan is read as UTF-8. Other bytes are harmless in a comment, and make any other line bad.
 - If `--card` lacks any of its five options, the message names all five. That comes before a refusal,
   which comes before a `--card` that isn't a "Finish the job". All come before the file is read.

@@ -73,6 +73,9 @@ A place is `start`, or the results so far: `L` (left pan sinks), `E` (level), `R
 After it comes a weighing, or a coin with `heavy` or `light`. Naming the coin is optional, and `G` is
 the good coin. Capitals, extra spaces, blank lines and lines that begin with `#` are ignored.
 
+A line ends at LF, CR, CR LF, a vertical tab, a form feed, U+0085, U+2028 or U+2029. A file may mix
+them, and line numbers count them all.
+
 The usual options give the puzzle and the allowed weighings, so you can paste a card's "Make again
 with" options. `--hints` is ignored, and nothing is saved.
 `tmp/false-coin --check ann.txt --coins 9 --fault light` prints:
@@ -182,6 +185,7 @@ Marking a member's plan:
 - Which lines of a plan are bad, and each place's line in the report, with its splits, "takes" and
   mistakes. A script compares over 1,000 random plans, for every puzzle and for printed cards, with a
   separate model. Up to four coins, "takes" is also compared with trying every weighing.
+- That a plan's line ends make no difference, with generated mixes of all eight.
 - The options and the exit codes.
 
 Indexes and arithmetic that the compiler couldn't prove safe are checked at run time.

@@ -47,7 +47,7 @@ pub fn Attempt.parse(text: Str, puzzle: Puzzle) -> Attempt {
   }
 
   var steps = Map<Results, Step>(), line_of = Map<Results, Int>(), bad_lines = List<BadLine>()
-  for index, written in text.lines() {
+  for index, written in with_line_feeds(text).lines() {
     line = unicode.trim(written).lower_ascii()
     if line.is_empty() or line.starts_with("#") { continue }
     {
@@ -73,6 +73,15 @@ pub fn Attempt.parse(text: Str, puzzle: Puzzle) -> Attempt {
 
   if bad_lines.min_by(bad => bad.number) is some(first) { fail first }
   Attempt { steps }
+}
+
+// CR LF comes before CR, since it's one end and not two.
+const other_line_ends = ["\r\n", "\r", "\u{b}", "\u{c}", "\u{85}", "\u{2028}", "\u{2029}"]
+
+fn with_line_feeds(text: Str) -> Text {
+  var plain: Text = text
+  for end in other_line_ends { plain = plain.replace(end, "\n") }
+  plain
 }
 
 fn parse_place(label: Str) -> Results? {
