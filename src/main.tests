@@ -862,6 +862,17 @@ test "a bad line gives its number and its reason, and no report" with scenarios 
   })
 }
 
+test "a line that lacks its place or its colon is blamed, and not one that follows it"
+    with scenarios {
+  with_tool(() => {
+    expect checked("L: 2 light\n{each("start 1 v 2", "strat: 1 v 2")}\n", "-c 3 -f light")
+      == CommandResult {
+        exit_code: 2,
+        stderr: "false-coin: line 2: it has to begin with a place and a colon, like \"start:\" or \"LE:\".\n",
+      }
+  })
+}
+
 test "a plan that can't be read exits with 3, unless the puzzle is refused first" with scenarios {
   with_tool(() => {
     result = run_command("--check missing.txt")
