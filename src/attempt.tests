@@ -1,3 +1,4 @@
+import random
 import ./helpers { weighing_of }
 
 const nine = Puzzle { coins: 9, fault: :light }
@@ -71,6 +72,46 @@ test "the first bad line is reported, and a line isn't blamed for following a ba
   expect Attempt.parse("L: v\nstart: 1 v 2\nRR: 1 v 2", nine) fails BadLine { number: 1, .. }
   expect Attempt.parse("L: 1 v 2\nstart: 1 2 v 3", nine) fails BadLine { number: 2, .. }
   expect Attempt.parse("LL: 1 v 2\nL: 1 v 2", nine) fails BadLine { number: 2, .. }
+}
+
+type Slip = no_colon | no_place | misspelled_place | bad_step
+
+fn line_with(slip: Slip?, place: Str) -> Text {
+  match slip {
+    none => "{place}: 1 v 2\n"
+    some(:no_colon) => "{place} 1 v 2\n"
+    some(:no_place) => ": 1 v 2\n"
+    some(:misspelled_place) => "{place}x: 1 v 2\n"
+    some(:bad_step) => "{place}: 1 v\n"
+  }
+}
+
+test "in any order, and with any slips, the line that's blamed is the first that has one" (
+  slips: [Slip?; 5],
+  seed: Int,
+) {
+  var places = ["start", "L", "LE", "LER", "R"], rng = random.new(seed)
+  rng.shuffle(edit places)
+  text = List.filled_by(5, at => line_with(slips[at], places[at])).join("")
+  if slips.find_where(slip => slip is not none) is some(first) {
+    expect complaint(text) is some(words) and words.starts_with("line {first + 1}: ")
+  } else {
+    expect complaint(text) is none
+  }
+}
+
+test "while a line lacks its place, no line is blamed for having no weighing to follow" {
+  stranded = each("RR: 1 v 2\nstart: 1 v 2\n", "L: 1 v 2\nstart: 1 light\n")
+  unplaced = line_with(each(Slip.no_colon, :no_place, :misspelled_place), "E")
+  expect Attempt.parse("{stranded}{unplaced}", nine) fails BadLine {
+    number: 3,
+    problem: :not_a_place,
+  }
+
+  expect Attempt.parse("{stranded}EE: v\n{unplaced}", nine) fails BadLine {
+    number: 3,
+    problem: :empty_pan,
+  }
 }
 
 table LineEnd         | written: Str {
