@@ -30,7 +30,7 @@
 13. A hint lists exactly the possibilities that fit its card's first weighing.
 14. Without `--hints`, every picture, summary and report is as it was before there were hints, byte
     for byte, except that a tree only has to look the same on screen, and checking follows
-    today's rules for `--card`'s options and for line ends.
+    today's rules for `--card`'s options, for line ends and for which line is blamed.
 15. A run never removes or overwrites a card whose heading doesn't go with its name.
 16. With Chromium's defaults, on Letter or A4, every tree prints whole on one page, with its "Make
     again with" line.
@@ -75,7 +75,8 @@
 - A plan that singles out a coin, and then weighs again beyond the limit, hasn't found that coin in
   time, because it uses more weighings than the card allows.
 - If a plan has several bad lines, the first in the file is reported. A line isn't blamed for
-  following a place whose own line is bad.
+  following a place whose own line is bad. While any line lacks a readable place and colon, no line
+  is blamed for having no weighing to follow.
 - Naming G, or a weight that the puzzle rules out, is a wrong answer and not a bad line. There's no
   coin 0, and `07` is coin 7.
 - Spaces around a line's colon are optional, and tabs and no-break spaces count as spaces. A place

@@ -61,8 +61,10 @@ pub fn Attempt.parse(text: Str, puzzle: Puzzle) -> Attempt {
     }
   }
 
+  // A line whose place can't be read may be the very weighing that another follows.
+  has_unread_place = bad_lines.any(bad => bad.problem == :not_a_place)
   for place, number in line_of {
-    if place.is_empty() { continue }
+    if has_unread_place or place.is_empty() { continue }
     previous = place[..place.size - 1]
 
     // If the previous place has a line but no step, that line is the one to mend.
