@@ -1,12 +1,7 @@
 # Notes
 
 ## Open questions about the spec
-- Should `--hints` print a hint that's the card's whole answer? It would be on a "Round up the
-  suspects" or "Name the coin" card with only one weighing. For now rule 9 wins, and those cards get
-  no hint. So the smallest puzzles, such as 3 coins with a known fault, get none at all.
-- May one card's hint be the answer to another card? With `--seed 5 --cases 8 --hints`, case 7's hint
-  answers case 1, whose only weighing it begins with. For now it may, and rule 9 is taken to be about
-  a card's own answer. Otherwise a large set would have no hints.
+None.
 
 ## Rules that must always hold
 1. Every weighing has the same number of coins on each pan, and uses only coins that we have.
@@ -21,7 +16,7 @@
    whole set of pictures again, byte for byte. Only a tree's bytes may differ from an earlier
    version's, and it still shows the same plan.
 9. Question cards and the printed summary hold no answers, except that a lone coin is said to be
-   false.
+   false, and a hint may be another card's answer if that card has a lower number.
 10. Any options and seed give the same plan and the same cases, in the same order, as they always
     have, since cards are already in print.
 11. A member's plan is called right exactly when no line is bad and, whichever coin is false,
@@ -62,6 +57,8 @@
   suspects" and "Answer to case 3 of 8". File names don't.
 - A hint goes under the first weighing's caption, in the answer card's words. It can be read whole,
   and touches nothing else. The coins keep their colors, and later weighings get no hint.
+- A card whose hint would be its own whole answer gets none. A hint may give the coin if its weight
+  is still to be found.
 - A "Finish the job" card always gets its hint, even after one weighing, since its answer is a
   weighing. A card that gets no hint doesn't say so, and nor does the summary.
 - Apart from the hints and the "Make again with" line, `--hints` changes nothing in a set.

@@ -44,8 +44,9 @@ weighing's caption. With `--seed 1 --hints`, case 2 has this under "left pan sin
     may be light: 5–8
 
 A "Round up the suspects" or "Name the coin" card with only one weighing gets no hint, since that
-would be its answer. Another card that begins with the same result does get it, so hand out the
-one-weighing card first. The plan and the cases are the same as without `--hints`.
+would be its answer. A hint may give the coin if its weight is still to be found. It may also be the
+answer to a card with a lower number, so hand the cards out in order. The plan and the cases are the
+same as without `--hints`.
 
 Every picture has a line like this in small print, and the printed summary ends with it:
 
@@ -135,7 +136,8 @@ Cases:
   those apart. That the clues can really happen is only tested.
 - No case shows the clues of a "Finish the job" in its set, followed by that card's answer.
 - A hint has exactly the possibilities that fit its case's first weighing. It's left out just when
-  it would be that case's answer. It may still be the answer to another case.
+  it would be that case's answer. It may still be the answer to another case. That such a case
+  always has a lower number is only tested.
 - A question card is only given its own case's hint, and only with `--hints`.
 
 Saving:

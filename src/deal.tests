@@ -124,6 +124,25 @@ test "in every puzzle, asking for as many cases as it ran out after gives the sa
   }
 }
 
+test "in every puzzle, a hint is only the answer to a card with a lower number" (
+  seed: Int,
+  count: CaseCount,
+) {
+  set_time_limit(120s)
+  for puzzle in every_puzzle() {
+    riddle = Riddle(puzzle, none, seed) catch :nothing_to_compare { continue }
+    for dealt in [choose_cases(riddle, count), choose_cases(riddle, Int.max_value())] {
+      for at, case in dealt {
+        hint = case.hint() else continue
+        for other in dealt[at..] {
+          if other.task is :list_suspects(answer) { expect Set.of(hint) != Set.of(answer) }
+          if other.task is :name_coin(answer) { expect hint != [answer] }
+        }
+      }
+    }
+  }
+}
+
 fn pans_text(weighing: Weighing) -> Text {
   "{weighing.coins_on(:left)} against {weighing.coins_on(:right)}"
 }

@@ -495,6 +495,14 @@ test "after only one weighing, just a \"Finish the job\" has a hint, since it wo
   })
 }
 
+test "a hint may give the coin, if its weight is still to be found" with scenarios {
+  with_tool(() => {
+    expect run_command("-o club -c 3 --seed 6 --hints").exit_code == 0
+    expect saved("case-04.svg").contains(": Name the coin<")
+    expect hinted("club/case-04.svg") == ["pans are level", "may be heavy: 3", "may be light: 3"]
+  })
+}
+
 test "a refusal prints no line" with scenarios {
   with_tool(() => {
     expect run_command("-o four -c 4 -w 2 {each("--seed 1", "--hints")}") == refused(
