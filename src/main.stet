@@ -176,7 +176,7 @@ fn make_riddle(options: Options, out: cli.File) {
     options.describes(asked) and limit == options.weighings
   }
 
-  claim before choose_cases(_, count) { count == options.case_count() }
+  claim before choose_cases(_, count) { count == (options.cases else default_cases) }
   claim before pictures(drawn, _, _) {
     options.describes(drawn.puzzle)
       and (options.weighings is none or options.weighings == drawn.allowed)
