@@ -32,6 +32,10 @@ class Printer:
         self.browser, self.unread, self.session = browser, b"", {}
         tab = self.call("Target.createTarget", url="about:blank")
         self.session = self.call("Target.attachToTarget", **tab, flatten=True)
+
+        # The blank page has to finish loading first, or its event could be taken for a picture's.
+        loaded = "document.readyState == 'complete' || new Promise(done => onload = done)"
+        self.call("Runtime.evaluate", expression=loaded, awaitPromise=True)
         self.call("Page.enable")
 
     def receive(self):
