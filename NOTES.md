@@ -1,74 +1,65 @@
 # Notes
 
-## Open questions about the spec
-None.
-
 ## Rules that must always hold
 1. Every weighing has the same number of coins on each pan, and uses only coins that we have.
 2. Whichever coin is false, following the tree ends at that coin, and says rightly whether it's
-   heavy or light.
-3. The tree never takes more weighings than the card allows.
-4. If the allowed weighings can't be enough, I'm told so and get no riddle. If they can, I get one.
-5. A detective question can be answered from its card alone, and its printed answer is right.
-6. The pictures show what really happens: the right coins on each pan, and the heavier pan down.
-7. A run never removes or overwrites a file of mine that isn't one of its pictures.
-8. If I run the command with the "Make again with" line from any picture, and any folder, I get that
-   whole set of pictures again, byte for byte. Only a tree's bytes may differ from an earlier
-   version's, and it still shows the same plan.
-9. Question cards and the printed summary hold no answers, except that a lone coin is said to be
+   heavy or light. It never takes more weighings than the card allows.
+3. If the allowed weighings can't be enough, I'm told so and get no riddle. If they can, I get one.
+4. A detective question can be answered from its card alone, and its printed answer is right.
+5. A hint lists exactly the possibilities that fit its card's first weighing.
+6. Question cards and the printed summary hold no answers, except that a lone coin is said to be
    false, and a hint may be another card's answer if that card has a lower number.
-10. Any options and seed give the same plan and the same cases, in the same order, as they always
-    have, since cards are already in print.
+7. The pictures show what really happens: the right coins on each pan, and the heavier pan down.
+8. With Chromium's defaults, on Letter or A4, every tree prints whole on one page, with its "Make
+   again with" line.
+9. Cards are in print, so any options and seed give the same plan and the same cases, in the same
+   order, in every version. The "Make again with" line from any picture, with any folder, gives that
+   whole set of pictures again, byte for byte. Only a tree's bytes may differ from an earlier
+   version's.
+10. A run never removes or overwrites a file of mine that isn't one of its pictures, and a card whose
+    heading doesn't go with its name is mine. Checking never changes any file.
 11. A member's plan is called right exactly when no line is bad and, whichever coin is false,
     following it singles out that coin and its weight in time, and names nothing else.
-12. Checking never changes a file.
-13. A hint lists exactly the possibilities that fit its card's first weighing.
-14. Without `--hints`, every picture, summary and report is as it was before there were hints, byte
-    for byte, except that a tree only has to look the same on screen, and checking follows
-    today's rules for `--card`'s options, for line ends and for which line is blamed.
-15. A run never removes or overwrites a card whose heading doesn't go with its name.
-16. With Chromium's defaults, on Letter or A4, every tree prints whole on one page, with its "Make
-    again with" line.
-17. A plan's report, or its bad line's number, is the same whichever line ends it uses.
+12. A plan's report, or its bad line's number, is the same whichever line ends it uses.
 
 ## Other rules
+Neither SPEC.md nor README.md gives these.
+
+Riddles:
 - Exactly one coin is false. "No coin is false" is never a possibility.
-- With an unknown fault, a plan must also tell heavy from light. So 4 coins in 2 weighings, with no
-  good coin, are refused.
-- The good coin is an extra one, and isn't counted in `--coins`. A plan may leave it unused.
+- A plan may leave the good coin unused.
 - If more weighings are allowed than are needed, the card gives the allowed number, and the tree
   is still a shortest plan.
 - The tree shows all three outcomes of each weighing, and marks those that cannot happen.
 - One coin whose fault is known is accepted. Its plan has no weighings, and it has no cases.
-- A refusal says why, and how many weighings it would take. It leaves the folder as it was.
-- The cases mix the three kinds evenly while they last, and are numbered easiest first. If the
-  plan has enough cases for an even mix that keeps the next rule, the leader gets an even mix.
-- No question card pictures the weighing that another card asks for after the same clues. It may
-  picture one that would also finish another card's job after different clues, since the club must
-  still work out that it fits.
+- A refusal says why, and how many weighings it would take. It prints no "Make again with" line.
+
+Cases and hints:
+- A card may picture a weighing that would also finish another card's job after different clues,
+  since the club must still work out that it fits.
 - If the plan has fewer cases than were asked for, the command saves those it has and says so. A
-  case that would break the rule above, beside the cases already chosen, doesn't count.
-- An even mix of cases comes before their number, even where the default 6 then run out.
-- The "Make again with" line always has `--coins`, `--fault`, `--weighings`, `--cases` and `--seed`,
-  in that order, with `--good-coin` after the fault if there is one. It ends with `--hints` whenever
-  that was given, even if no card got a hint. Its numbers have no commas.
-- That line can be read whole on every picture, and touches nothing else. A refusal prints none.
+  case doesn't count if it would give away a chosen "Finish the job", or be given away by a chosen
+  case.
+- If the plan has enough cases for an even mix of the three kinds, the leader gets one. The mix comes
+  before their number, even where the default 6 then run out.
 - A case's headings give the number of cases that were made, as in "Case 3 of 8: Round up the
   suspects" and "Answer to case 3 of 8". File names don't.
-- A hint goes under the first weighing's caption, in the answer card's words. It can be read whole,
-  and touches nothing else. The coins keep their colors, and later weighings get no hint.
-- A card whose hint would be its own whole answer gets none. A hint may give the coin if its weight
-  is still to be found.
+- A hint is in the answer card's words. The coins keep their colors, and later weighings get no hint.
 - A "Finish the job" card always gets its hint, even after one weighing, since its answer is a
   weighing. A card that gets no hint doesn't say so, and nor does the summary.
-- Apart from the hints and the "Make again with" line, `--hints` changes nothing in a set.
-  `--check` ignores it.
-- A run that's cut short may leave some pictures missing, but never pictures of two riddles. The
-  earlier riddle isn't put back, and a run that's killed may leave a hidden `.saving~` file.
+- The "Make again with" line always has `--coins`, `--fault`, `--weighings`, `--cases` and `--seed`,
+  in that order, with `--good-coin` after the fault if there is one. It keeps `--hints` even if no
+  card got a hint. Its numbers have no commas.
+- That line and each hint can be read whole, and touch nothing else.
+
+Saving:
+- A run that's cut short may leave some pictures missing. The earlier riddle isn't put back, and a
+  run that's killed may leave a hidden `.saving~` file.
 - A file counts as the command's own if it has a picture's name, the game's title, and a coin and a
-  heading as the command draws them, and every heading in it goes with its name. An SVG `<title>` is
-  a heading too, and so are any words that read like a picture's. A folder that an earlier version
-  wrote is replaced.
+  heading as any version has drawn them, and every heading in it goes with its name. An SVG `<title>`
+  is a heading too, and so are any words that read like a picture's.
+
+Marking:
 - A plan that singles out a coin, and then weighs again beyond the limit, hasn't found that coin in
   time, because it uses more weighings than the card allows.
 - If a plan has several bad lines, the first in the file is reported. A line isn't blamed for
