@@ -75,9 +75,12 @@ test "too few weighings give a reason, and no riddle" with scenarios {
     expect run_command("-o club -c 4 -w 2") == refused(
       "2 weighings can't be enough: no first weighing splits the 8 possibilities evenly enough. It takes 3."
     )
-    expect run_command("-o club -c 2") == refused(
-      "no number of weighings can be enough: with fewer than 3 coins, telling heavy from light takes a known good coin."
-    )
+    for options in ["-o club -c 2", "-o two -c 2 -w 9"] {
+      expect run_command(options) == refused(
+        "no number of weighings can be enough: with fewer than 3 coins, telling heavy from light takes a known good coin."
+      )
+    }
+
     expect read_file("club/plan.svg") is none
   })
 }
@@ -528,6 +531,7 @@ test "a wrong command line exits with 2" with scenarios {
     ("--seed 5 --card 5", "--card needs --check, --coins, --fault, --cases and --seed"),
     ("-o club -c 0", "--coins must be 1 to 12"),
     ("-o club -c 13", "--coins must be 1 to 12"),
+    ("-o big -c 13", "--coins must be 1 to 12"),
     ("-o club -w -1", "--weighings must be at least 0"),
     ("-o club -n -1", "--cases must be at least 0"),
     ("-o club -f odd", "--fault has to be one of heavy, light, unknown"),
@@ -587,6 +591,38 @@ test "someone else's file with a card's name is kept, and so is the old riddle" 
     expect read_file("club/{name}") == "<svg>Our floor plan</svg>"
     expect seed_on(saved("case-06.svg")) == "1"
     expect result == name_taken(name)
+  })
+}
+
+test "someone else's file with a card's name stops a first run too" with scenarios {
+  floor_plan = "<svg><text>Our floor plan</text></svg>\n"
+  with_tool(() => {
+    write_file("club/plan.svg", floor_plan)
+    expect run_command("-o club -c 3 -f light --seed 1") == name_taken("plan.svg")
+    expect saved("plan.svg") == floor_plan
+  })
+}
+
+test "my-card.svg is left as it was" with scenarios {
+  mine = "<svg><text>Work in pairs</text></svg>\n"
+  with_tool(() => {
+    write_file("club/my-card.svg", mine)
+    expect_made(
+      "club",
+      "-c 3 -f light -n 1 --seed 1",
+      """
+        These 3 coins look alike, but exactly one is false. It is a little lighter than a true coin.
+        Make a plan that always finds the false coin in at most 1 weighing.
+
+        Saved in club, with seed 1:
+          plan.svg     Make a plan
+          case-01.svg  Name the coin
+        Each card's answer is beside it, in NAME-answer.svg.
+        Make again with: --coins 3 --fault light --weighings 1 --cases 1 --seed 1
+
+        """,
+    )
+    expect saved("my-card.svg") == mine
   })
 }
 
@@ -828,6 +864,26 @@ test "wrong names, guesses and coins that are found too late don't count" with s
   })
 }
 
+test "naming G, or a weight that the puzzle rules out, is wrong and not a bad line" with scenarios {
+  plan = "start:01 v G\nL: G heavy\nE: 2 v G\nEL: 2 light\nEE: 3 v 4\n"
+
+  stdout = """
+    start: 1 v G splits 4 into 1/3/0
+    L: wrong: says G heavy, but coin 1 is heavy
+    E: 2 v G splits 3 into 1/2/0
+    EL: wrong: says 2 light, but coin 2 is heavy
+    EE: 3 v 4 splits 2 into 1/0/1
+    EEL: coin 3 is heavy
+    EER: coin 4 is heavy
+    Not right: 2 of 4 found in time.
+
+    """
+
+  with_tool(() => {
+    expect checked(plan, "-c 4 -f heavy -g -w 3") == CommandResult { exit_code: 4, stdout }
+  })
+}
+
 test "a coin that's singled out, and then weighed past the limit, isn't found in time"
     with scenarios {
   stdout = """
@@ -870,6 +926,16 @@ test "a bad line gives its number and its reason, and no report" with scenarios 
   })
 }
 
+test "a line that follows no weighing is reported before a later bad step" with scenarios {
+  with_tool(() => {
+    expect checked("start: 1 2 3 v 4 5 6\nLR: 4 light\nE: 7 v 10\n", "-c 9 -f light")
+      == CommandResult {
+        exit_code: 2,
+        stderr: "false-coin: line 2: there's no weighing at L for it to follow.\n",
+      }
+  })
+}
+
 test "a line that lacks its place or its colon is blamed, and not one that follows it"
     with scenarios {
   with_tool(() => {
@@ -883,7 +949,7 @@ test "a line that lacks its place or its colon is blamed, and not one that follo
 
 test "a plan that can't be read exits with 3, unless the puzzle is refused first" with scenarios {
   with_tool(() => {
-    result = run_command("--check missing.txt")
+    result = run_command("--check missing.txt{each("", " -c 9 -f light")}")
     expect result.exit_code == 3 and result.stdout == "" and result.stderr.contains("missing.txt")
 
     for options in ["-w 2", "-c 4 -w 2", "-c 2"] {
@@ -980,6 +1046,23 @@ test "a card allows one weighing, however many the riddle does" with scenarios {
       Not right: 1 of 3 found in time.
 
       """
+  })
+}
+
+test "a card with a good coin and a negative seed is marked from its own line" with scenarios {
+  options = "--card 3 --coins 4 --fault unknown --good-coin --weighings 5 --cases 3 --seed -7"
+
+  stdout = """
+    start: 1 v G splits 2 into 0/2/0; mistake: E takes 1 more, with 0 left
+    E: 4 v G splits 2 into 1/0/1; over the limit
+    EL: coin 4 is heavy
+    ER: coin 4 is light
+    Not right: 0 of 2 found in time.
+
+    """
+
+  with_tool(() => {
+    expect checked("start: 1 v G\nE: 4 v G\n", options) == CommandResult { exit_code: 4, stdout }
   })
 }
 
