@@ -1,10 +1,10 @@
 // The cards that the leader hands out. They have the shape of an A5 sheet on its side.
 import markup
 import ./balance { Outcome, Weighing }
+import ./card_set { CardSet }
 import ./detective { Case }
 import ./drawing
 import ./puzzle { Suspect }
-import ./riddle { Riddle }
 import ./svg { Point, Style }
 import ./wording
 
@@ -20,8 +20,9 @@ const answer_color = "#8a3b2a"
 // A case's weighings stand side by side. Three are enough for a dozen coins, and that many fit.
 const slot_width = 256
 
-pub fn plan_card(riddle: Riddle, case_count: Size, has_hints: Bool) -> Text {
-  card(riddle, case_count, has_hints, "Make a plan", question_color, [
+pub fn plan_card(set: CardSet) -> Text {
+  riddle = set.riddle
+  card(set, "Make a plan", question_color, [
     drawing.coin_row(riddle.puzzle.coins_at_hand(), Point { x: middle, y: 204 }, none, scale: 1.6),
     drawing.scales(Weighing {}, :level, Point { x: middle, y: 366 }, none, scale: 1.9),
     headline(wording.plan_question(riddle), y: 424),
@@ -29,21 +30,19 @@ pub fn plan_card(riddle: Riddle, case_count: Size, has_hints: Bool) -> Text {
   ])
 }
 
-pub fn case_card(
-  riddle: Riddle,
-  case: Case,
-  number: Int,
-  case_count: Size,
-  has_hints: Bool,
-) -> Text {
+pub fn case_card(set: CardSet, number: Int) -> Text {
+  require 1 <= number <= set.cases.size
+
   // The only suspects that a question card lists are its own hint, and only if that was asked for.
   claim before wording.suspect_lines(listed) {
-    has_hints and any Case.hint(hinted) returned hint { hinted == case and hint == listed }
+    set.has_hints
+      and any Case.hint(hinted) returned hint { hinted == set.cases[number - 1] and hint == listed }
   }
 
+  case = set.cases[number - 1]
   var slots = List<Html>()
   for index, clue in case.clues {
-    notes = if has_hints and index == 0 { hint_lines(case) } else { [] }
+    notes = if set.has_hints and index == 0 { hint_lines(case) } else { [] }
     slots.push(slot(clue.weighing, clue.outcome, none, wording.outcome(clue.outcome), notes))
   }
 
@@ -51,8 +50,8 @@ pub fn case_card(
     slots.push(slot(Weighing {}, :level, none, "your choice", []))
   }
 
-  title = "Case {number} of {case_count}: {wording.case_title(case.task)}"
-  card(riddle, case_count, has_hints, title, question_color, [
+  title = "Case {number} of {set.cases.size}: {wording.case_title(case.task)}"
+  card(set, title, question_color, [
     side_by_side(slots),
     headline(wording.case_question(case), y: 396),
     remark(wording.case_advice(case.task), y: 470),
@@ -66,13 +65,10 @@ fn hint_lines(case: Case) -> List<Text> {
 }
 
 // Shows the same weighings again, with the suspects that each one leaves.
-pub fn answer_card(
-  riddle: Riddle,
-  case: Case,
-  number: Int,
-  case_count: Size,
-  has_hints: Bool,
-) -> Text {
+pub fn answer_card(set: CardSet, number: Int) -> Text {
+  require 1 <= number <= set.cases.size
+
+  case = set.cases[number - 1]
   var slots = List<Html>()
   for index, clue in case.clues {
     before = case.suspects_after(index)
@@ -85,7 +81,7 @@ pub fn answer_card(
     slots.push(slot(last, :level, remaining, "one way to finish", []))
   }
 
-  card(riddle, case_count, has_hints, "Answer to case {number} of {case_count}", answer_color, [
+  card(set, "Answer to case {number} of {set.cases.size}", answer_color, [
     side_by_side(slots),
     headline(wording.case_answer(case.task), y: 414),
     remark(wording.case_reason(case), y: 444),
@@ -144,14 +140,7 @@ fn remark(words: Str, y: Int) -> Html {
 }
 
 // Every card states the whole puzzle, so that it can be handed out alone, and how to make it again.
-fn card(
-  riddle: Riddle,
-  case_count: Size,
-  has_hints: Bool,
-  title: Str,
-  color: Str,
-  body: [Html],
-) -> Text {
+fn card(set: CardSet, title: Str, color: Str, body: [Html]) -> Text {
   frame: Html = """
     <rect x="16" y="16" width="{width - 32}" height="{height - 32}" rx="14" fill="none" stroke="{color}" stroke-width="3"/>
     <path d="M16 84 V30 q0 -14 14 -14 H{width - 30} q14 0 14 14 V84 Z" fill="{color}"/>
@@ -170,11 +159,14 @@ fn card(
       Point { x: width - margin, y: 59 },
       Style { size: 17, color: svg.paper, anchor: :end },
     ),
-    svg.paragraph(wording.setting(riddle.puzzle), Point { x: margin, y: 118 }, text_width, Style {
-      size: 17,
-    }),
+    svg.paragraph(
+      wording.setting(set.riddle.puzzle),
+      Point { x: margin, y: 118 },
+      text_width,
+      Style { size: 17 },
+    ),
     svg.text(
-      wording.make_again(riddle, case_count, has_hints),
+      wording.make_again(set),
       Point { x: width - 32, y: height - 27 },
       Style { size: 11, color: svg.faint, anchor: :end },
     ),

@@ -7,16 +7,16 @@ import cli
 import io
 import system
 import ./attempt { Attempt, BadLine }
-import ./cards
+import ./card_set { CardSet }
 import ./deal { CaseCount, choose_cases }
-import ./detective { Case, fits }
-import ./folder { NameTaken, Picture }
+import ./detective { fits }
+import ./folder { NameTaken }
 import ./marking { Job, finds, mark_plan }
+import ./pictures
 import ./puzzle { CoinCount, Fault, Puzzle, Suspect }
 import ./report
 import ./riddle { Refusal, Riddle, WeighingCount }
-import ./tree
-import ./wording
+import ./summary
 
 // A seed that the program picks is short enough to copy from a card.
 const fresh_seeds = 100_000
@@ -86,7 +86,7 @@ fn Options.riddle(self) -> Riddle {
   Riddle(puzzle, @weighings, @seed else Random.below(fresh_seeds))
 }
 
-fn Options.case_count(self) -> CaseCount { @cases else default_cases }
+fn Options.cases_wanted(self) -> CaseCount { @cases else default_cases }
 
 // --card gave the number of another kind of case, or of none in the set.
 data WrongCard { number: Int }
@@ -129,7 +129,7 @@ fn Options.job(self) -> Job {
   riddle = @riddle()
   puzzle = riddle.puzzle
   number = @card else return Job { puzzle, suspects: puzzle.suspects(), allowed: riddle.allowed }
-  cases = choose_cases(riddle, @case_count())
+  cases = choose_cases(riddle, @cases_wanted())
   if not (1 <= number <= cases.size) { fail WrongCard { number } }
   case = cases[number - 1]
   if case.task is not :choose_last_weighing(_) { fail WrongCard { number } }
@@ -143,7 +143,7 @@ fn run(options: Options) -> u8 {
 
   if options.check is some(file) { return check_plan(options, file.path()) }
   out = options.out else panic("the options have --out or --check")
-  make_riddle(options, out)
+  make_cards(options, out)
   0
 }
 
@@ -168,87 +168,25 @@ fn check_plan(options: Options, file: Path) -> u8 {
   if marking.is_right() { 0 } else { 4 }
 }
 
-fn make_riddle(options: Options, out: cli.File) {
+fn make_cards(options: Options, out: cli.File) {
   claim before io.write_stdout(_) { folder.save returned _ }
 
-  // The leader's own choices are the ones that are judged, and then drawn.
+  // The leader's own choices are the ones that are judged, and then dealt and drawn.
   claim before Riddle.new(asked, limit, _) {
     options.describes(asked) and limit == options.weighings
   }
 
-  claim before choose_cases(_, count) { count == (options.cases else default_cases) }
-  claim before pictures(drawn, _, _) {
-    options.describes(drawn.puzzle)
-      and (options.weighings is none or options.weighings == drawn.allowed)
-      and (options.seed is none or options.seed == drawn.seed)
+  claim before CardSet.new(riddle, cases_wanted, has_hints) {
+    options.describes(riddle.puzzle)
+      and (options.weighings is none or options.weighings == riddle.allowed)
+      and (options.seed is none or options.seed == riddle.seed)
+      and cases_wanted == (options.cases else default_cases)
+      and has_hints == options.hints
   }
 
-  // The cases that are drawn are those that were dealt from that same riddle.
-  claim before pictures(drawn, shown, _) {
-    any choose_cases(dealt_from, _) returned dealt { dealt_from == drawn and dealt == shown }
-  }
-
-  // Each "Make again" line is about that riddle too, and gives the number of cases that were dealt.
-  claim before wording.make_again(described, case_count, _) {
-    any choose_cases(dealt_from, _) returned dealt {
-      dealt_from == described and dealt.size == case_count
-    }
-  }
-
-  // The cards and the line have hints exactly when the leader asked for them.
-  claim before cards.case_card(_, _, _, _, has_hints) { has_hints == options.hints }
-  claim before wording.make_again(_, _, has_hints) { has_hints == options.hints }
-
-  riddle = options.riddle()
-  cases = choose_cases(riddle, options.case_count())
-  folder.save(out.path(), pictures(riddle, cases, options.hints))
-  io.write_stdout(summary(riddle, cases, options, out.text()))
-}
-
-fn pictures(riddle: Riddle, cases: [Case], has_hints: Bool) -> List<Picture> {
-  var made: List<Picture> = [
-    Picture { name: folder.plan_name, svg: cards.plan_card(riddle, cases.size, has_hints) },
-    Picture { name: folder.plan_answer_name, svg: tree.picture(riddle, cases.size, has_hints) },
-  ]
-
-  for index, case in cases {
-    number = index + 1
-    made.push(Picture {
-      name: folder.case_name(number),
-      svg: cards.case_card(riddle, case, number, cases.size, has_hints),
-    })
-
-    made.push(Picture {
-      name: folder.case_answer_name(number),
-      svg: cards.answer_card(riddle, case, number, cases.size, has_hints),
-    })
-  }
-
-  made
-}
-
-// The summary holds no answers, so that the club can watch the leader run the command.
-fn summary(riddle: Riddle, cases: [Case], options: Options, folder_name: Str) -> Text {
-  var text = """
-    {wording.setting(riddle.puzzle)}
-    {wording.plan_question(riddle)}
-
-    Saved in {folder_name}, with seed {riddle.seed}:
-      {folder.plan_name}     Make a plan
-
-    """
-
-  for index, case in cases {
-    text.add("  {folder.case_name(index + 1)}  {wording.case_title(case.task)}\n")
-  }
-
-  text.add("Each card's answer is beside it, in NAME-answer.svg.\n")
-  if cases.size < options.case_count() {
-    text.add("The plan ran out of detective cases after {cases.size}.\n")
-  }
-
-  text.add("{wording.make_again(riddle, cases.size, options.hints)}\n")
-  text
+  set = CardSet(options.riddle(), options.cases_wanted(), options.hints)
+  folder.save(out.path(), pictures.draw(set))
+  io.write_stdout(summary.text(set, options.cases_wanted(), out.text()))
 }
 
 fn main() -> u8 {

@@ -2,6 +2,7 @@
 import crc
 import system { FakeDisk }
 import server/scenarios { CommandResult, check_concurrent, read_file, run_command, write_file }
+import ./folder { Picture }
 import ./helpers { every_puzzle }
 
 fn with_tool(scene: fn()) { scenarios.run(main, autostart: false, scene) }
@@ -646,7 +647,7 @@ test "a card that's renamed to another case is kept, and so is the old riddle" w
 // start of case 10's.
 fn sample_pictures() -> List<Picture> {
   riddle = Riddle(Puzzle { coins: 12, fault: :heavy }, none, seed: 1)
-  todays = pictures(riddle, choose_cases(riddle, 10), has_hints: false)
+  todays = pictures.draw(CardSet(riddle, cases_wanted: 10, has_hints: false))
   expect todays.size == 22
   todays + earlier_pictures.map(((name, contents)) => Picture { name, svg: contents.utf8_lossy() })
 }

@@ -1,10 +1,10 @@
 // The answer to the plan card: the whole decision tree, growing from left to right.
 import markup
 import ./balance { Outcome, Weighing }
+import ./card_set { CardSet }
 import ./drawing
 import ./plan { Plan }
 import ./puzzle { Puzzle, Suspect }
-import ./riddle { Riddle }
 import ./search { Standing }
 import ./svg { Point, Style }
 import ./wording
@@ -30,7 +30,8 @@ const fit_to_paper: Html = """
 // A drawn part of the tree. A branch joins it on its left edge, `joint` below its top.
 data Subtree { picture: Html, height: Int, joint: Int }
 
-pub fn picture(riddle: Riddle, case_count: Size, has_hints: Bool) -> Text {
+pub fn picture(set: CardSet) -> Text {
+  riddle = set.riddle
   depth = riddle.plan.depth()
   root = subtree(riddle.plan, riddle.puzzle, riddle.puzzle.suspects(), number: 1)
   width = max(least_width, 2 * margin + depth * (box_width + branch_length) + leaf_width)
@@ -53,7 +54,7 @@ pub fn picture(riddle: Riddle, case_count: Size, has_hints: Bool) -> Text {
     legend(riddle.puzzle, Point { x: margin, y: 144 }),
     svg.group("tree", Point { x: margin, y: header_height }, [root.picture]),
     svg.text(
-      wording.make_again(riddle, case_count, has_hints),
+      wording.make_again(set),
       Point { x: width - margin, y: height - 16 },
       Style { size: 11, color: svg.faint, anchor: :end },
     ),

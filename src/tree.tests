@@ -1,5 +1,7 @@
+import ./riddle { Riddle }
+
 fn tree_for(puzzle: Puzzle) -> Text {
-  picture(Riddle(puzzle, none, seed: 1), case_count: 0, has_hints: false)
+  picture(CardSet(Riddle(puzzle, none, seed: 1), cases_wanted: 0, has_hints: false))
 }
 
 test "the dozen's tree has 13 weighings, and one leaf for each possibility" {

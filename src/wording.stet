@@ -1,5 +1,6 @@
 // The sentences that the club reads.
 import ./balance { Outcome, Place, Weighing }
+import ./card_set { CardSet }
 import ./detective { Case, Task }
 import ./drawing { coin_label }
 import ./puzzle { Coin, Puzzle, Suspect, Weight }
@@ -34,11 +35,12 @@ pub fn plan_question(riddle: Riddle) -> Text {
 }
 
 // Gives every option that the pictures depend on, as the leader would type it.
-pub fn make_again(riddle: Riddle, case_count: Size, has_hints: Bool) -> Text {
+pub fn make_again(set: CardSet) -> Text {
+  riddle = set.riddle
   puzzle = riddle.puzzle
   good_coin = if puzzle.has_good_coin { " --good-coin" } else { "" }
-  hints = if has_hints { " --hints" } else { "" }
-  "Make again with: --coins {puzzle.coins} --fault {puzzle.fault.name}{good_coin} --weighings {riddle.allowed} --cases {case_count} --seed {riddle.seed}{hints}"
+  hints = if set.has_hints { " --hints" } else { "" }
+  "Make again with: --coins {puzzle.coins} --fault {puzzle.fault.name}{good_coin} --weighings {riddle.allowed} --cases {set.cases.size} --seed {riddle.seed}{hints}"
 }
 
 pub const plan_rules = "Put the same number of coins on each pan. You may choose each weighing after seeing the last one, so say what you would do if the left pan sinks, if the pans stay level, and if the right pan sinks."
