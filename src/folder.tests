@@ -1,5 +1,10 @@
 import file_details
 import system { FakeDisk }
+import ./card_set { CardSet }
+import ./helpers { earlier_pictures }
+import ./pictures
+import ./puzzle { Puzzle }
+import ./riddle { Riddle }
 
 with Fs, Disk, FileInfo, FileControl = FakeDisk.new()
 
@@ -29,7 +34,7 @@ fn in_folder() -> Set<Picture> {
   Set.of(names.map(name => Picture { name, svg: io.read_text("club/{name}") }))
 }
 
-fn is_part_of(pictures: [Picture]) -> Bool { Set.of(pictures).has_all(in_folder()) }
+fn is_part_of(riddle: [Picture]) -> Bool { Set.of(riddle).has_all(in_folder()) }
 
 test "a save that's cut short at any point leaves pictures of only one riddle" {
   (old_cases, new_cases) = each((2, 1), (1, 2))
@@ -107,4 +112,55 @@ test "a folder or a link that has a picture's name is kept" {
   before = io.list("club")
   expect save("club", riddle_named("later", 0)) fails NameTaken { name: "case-02.svg" }
   expect io.list("club") == before
+}
+
+// Returns pictures of every kind, from today's version and an earlier one. Case 1's number is the
+// start of case 10's.
+fn sample_pictures() -> List<Picture> {
+  riddle = Riddle(Puzzle { coins: 12, fault: :heavy }, none, seed: 1)
+  todays = pictures.draw(CardSet(riddle, cases_wanted: 10, has_hints: false))
+  expect todays.size == 22
+  todays + earlier_pictures.map(((name, contents)) => Picture { name, svg: contents.utf8_lossy() })
+}
+
+fn title_of(picture: Picture) -> Text {
+  (picture.svg.cut_text("<title>").1 else panic("every picture has a title")).cut('<').0
+}
+
+// Returns files that a leader might make from `card`, and save under the name of `other`.
+fn made_from(card: Picture, other: Picture) -> List<Text> {
+  title = "<title>{title_of(card)}</title>"
+  retitled = card.svg.replace(title, "<title>{title_of(other)}</title>")
+  [
+    card.svg,
+    card.svg.replace(title, ""),
+    card.svg.replace(">{title_of(card)}</text>", ">{title_of(other)}</text>"),
+    card.svg.replace(title_of(card), ""),
+    retitled,
+    retitled.replace(title_of(card), "Warm-up"),
+    "<svg><text>Thursday</text>{card.svg}</svg>",
+    "<svg>{card.svg}{other.svg}</svg>",
+    "<svg>{other.svg}{card.svg}</svg>",
+    "<svg>{other.svg}{card.svg.replace(title, "")}</svg>",
+    "<svg>{other.svg}{card.svg.replace(title, "").replace(`"`, "'")}</svg>",
+  ]
+}
+
+test "any picture is replaced under its own name, and kept under any other, even in a drawing" {
+  set_time_limit(120s)
+  samples = sample_pictures()
+  named = each(samples)
+  file: Path = "club/{named.name}"
+  io.make_folders("club")
+  for card in samples.filter(card => card.name != named.name) {
+    for mine in made_from(card, named) {
+      io.save(file, mine)
+      expect save("club", samples[..2]) fails NameTaken { name: named.name }
+      expect io.read_text(file) == mine and io.list_names("club") == [named.name]
+    }
+  }
+
+  io.save(file, named.svg)
+  save("club", [])
+  expect io.list_names("club").is_empty()
 }

@@ -31,3 +31,6 @@ pub fn every_puzzle() -> List<Puzzle> {
 
   puzzles
 }
+
+// An earlier version wrote these, with `--coins 2 --fault heavy --cases 1 --seed 5`.
+pub const earlier_pictures = embed "samples/earlier/"

@@ -1,13 +1,11 @@
 // These tests run the real main on a simulated machine.
 import crc
-import system { FakeDisk }
-import server/scenarios { CommandResult, check_concurrent, read_file, run_command, write_file }
-import ./folder { Picture }
+import server/scenarios { CommandResult, read_file, run_command, write_file }
 import ./helpers { every_puzzle }
 
 pub fn with_tool(scene: fn()) { scenarios.run(main, autostart: false, scene) }
 
-fn saved(name: Str) -> Text { read_file("club/{name}") else panic("{name} wasn't saved") }
+pub fn saved(name: Str) -> Text { read_file("club/{name}") else panic("{name} wasn't saved") }
 
 // Marks a plan, which must leave its file as it was.
 pub fn checked(plan: Str, options: Str) -> CommandResult {
@@ -119,7 +117,7 @@ fn options_on(picture: Str) -> Text {
   after.cut('<').0
 }
 
-fn seed_on(card: Str) -> Text {
+pub fn seed_on(card: Str) -> Text {
   options_on(card).cut_text(" --seed ").1 else panic("every card has a seed")
 }
 
@@ -151,7 +149,7 @@ test "a printed card says how to get its own answer back" with scenarios {
 }
 
 // Returns the pictures in a folder, by name. No plan gives more than 78 cases.
-fn pictures_in(place: Str) -> Map<Text, Text> {
+pub fn pictures_in(place: Str) -> Map<Text, Text> {
   var names: List<Text> = [folder.plan_name, folder.plan_answer_name], found = Map<Text, Text>()
   for number in 1..=78 {
     names.extend([folder.case_name(number), folder.case_answer_name(number)])
@@ -225,7 +223,7 @@ test "whatever was typed, every picture has the summary's last line, which makes
 }
 
 // Runs the command, which must print `summary` and put its last line on every picture.
-fn expect_made(place: Str, options: Str, summary: Str) {
+pub fn expect_made(place: Str, options: Str, summary: Str) {
   expect run_command("--out {place} {options}") == CommandResult { stdout: summary }
   last_line = summary.lines().last() else panic("a summary has lines")
   made = pictures_in(place)
@@ -525,170 +523,6 @@ test "a refusal prints no line" with scenarios {
       "2 weighings can't be enough: no first weighing splits the 8 possibilities evenly enough. It takes 3."
     )
   })
-}
-
-test "a folder that can't be made exits with 3" with scenarios {
-  with_tool(() => {
-    write_file("club", "not a folder")
-    result = run_command("-o club")
-    expect result.exit_code == 3 and result.stdout == "" and result.stderr.contains("club")
-  })
-}
-
-test "a new riddle replaces the old one's cards, and nothing else" with scenarios {
-  with_tool(() => {
-    expect run_command("-o club --seed 1").exit_code == 0
-    write_file("club/case-notes.svg", "mine")
-    expect run_command("-o club --seed 2 --cases 1").exit_code == 0
-    expect seed_on(saved("case-01.svg")) == "2"
-    expect read_file("club/case-02.svg") is none and read_file("club/case-06-answer.svg") is none
-    expect saved("case-notes.svg") == "mine"
-  })
-}
-
-// An earlier version wrote these, with `--coins 2 --fault heavy --cases 1 --seed 5`.
-const earlier_pictures = embed "samples/earlier/"
-
-test "a folder that an earlier version wrote is replaced" with scenarios {
-  with_tool(() => {
-    for (name, contents) in earlier_pictures { write_file("club/{name}", contents) }
-    expect saved("case-01.svg").contains(">Seed 5<")
-    expect run_command("-o club --cases 0").exit_code == 0
-    expect saved(each("plan.svg", "plan-answer.svg")).contains(">These 12 coins ")
-    expect read_file("club/case-01.svg") is none and read_file("club/case-01-answer.svg") is none
-  })
-}
-
-fn name_taken(name: Str) -> CommandResult {
-  CommandResult {
-    exit_code: 3,
-    stderr: "false-coin: {name} isn't one of this command's pictures, so nothing was changed. Move it, or choose another folder.\n",
-  }
-}
-
-test "someone else's file with a card's name is kept, and so is the old riddle" with scenarios {
-  name = each("plan.svg", "case-01-answer.svg", "case-17.svg")
-  with_tool(() => {
-    expect run_command("-o club --seed 1").exit_code == 0
-    write_file("club/{name}", "<svg>Our floor plan</svg>")
-    result = run_command("-o club --seed 2")
-    expect read_file("club/{name}") == "<svg>Our floor plan</svg>"
-    expect seed_on(saved("case-06.svg")) == "1"
-    expect result == name_taken(name)
-  })
-}
-
-test "someone else's file with a card's name stops a first run too" with scenarios {
-  floor_plan = "<svg><text>Our floor plan</text></svg>\n"
-  with_tool(() => {
-    write_file("club/plan.svg", floor_plan)
-    expect run_command("-o club -c 3 -f light --seed 1") == name_taken("plan.svg")
-    expect saved("plan.svg") == floor_plan
-  })
-}
-
-test "my-card.svg is left as it was" with scenarios {
-  mine = "<svg><text>Work in pairs</text></svg>\n"
-  with_tool(() => {
-    write_file("club/my-card.svg", mine)
-    expect_made(
-      "club",
-      "-c 3 -f light -n 1 --seed 1",
-      """
-        These 3 coins look alike, but exactly one is false. It is a little lighter than a true coin.
-        Make a plan that always finds the false coin in at most 1 weighing.
-
-        Saved in club, with seed 1:
-          plan.svg     Make a plan
-          case-01.svg  Name the coin
-        Each card's answer is beside it, in NAME-answer.svg.
-        Make again with: --coins 3 --fault light --weighings 1 --cases 1 --seed 1
-
-        """,
-    )
-    expect saved("my-card.svg") == mine
-  })
-}
-
-test "a card that's renamed to another case is kept, and so is the old riddle" with scenarios {
-  (made_with, from, to, run_with) = each(
-    ("--seed 1", "case-02.svg", "case-07.svg", "--seed 1"),
-    ("--seed 1 -n 10", "case-10-answer.svg", "case-01-answer.svg", "-c 9 -f light --seed 1"),
-  )
-
-  with_tool(() => {
-    expect run_command("-o club {made_with}").exit_code == 0
-    card = saved(from).replace("Cross out the coins that you can clear.", "Work in pairs.")
-    write_file("club/{to}", card)
-    before = pictures_in("club")
-    expect run_command("-o club {run_with}") == name_taken(to)
-    expect pictures_in("club") == before
-  })
-}
-
-// Returns pictures of every kind, from today's version and an earlier one. Case 1's number is the
-// start of case 10's.
-fn sample_pictures() -> List<Picture> {
-  riddle = Riddle(Puzzle { coins: 12, fault: :heavy }, none, seed: 1)
-  todays = pictures.draw(CardSet(riddle, cases_wanted: 10, has_hints: false))
-  expect todays.size == 22
-  todays + earlier_pictures.map(((name, contents)) => Picture { name, svg: contents.utf8_lossy() })
-}
-
-fn title_of(picture: Picture) -> Text {
-  (picture.svg.cut_text("<title>").1 else panic("every picture has a title")).cut('<').0
-}
-
-// Returns files that a leader might make from `card`, and save under the name of `other`.
-fn made_from(card: Picture, other: Picture) -> List<Text> {
-  title = "<title>{title_of(card)}</title>"
-  retitled = card.svg.replace(title, "<title>{title_of(other)}</title>")
-  [
-    card.svg,
-    card.svg.replace(title, ""),
-    card.svg.replace(">{title_of(card)}</text>", ">{title_of(other)}</text>"),
-    card.svg.replace(title_of(card), ""),
-    retitled,
-    retitled.replace(title_of(card), "Warm-up"),
-    "<svg><text>Thursday</text>{card.svg}</svg>",
-    "<svg>{card.svg}{other.svg}</svg>",
-    "<svg>{other.svg}{card.svg}</svg>",
-    "<svg>{other.svg}{card.svg.replace(title, "")}</svg>",
-    "<svg>{other.svg}{card.svg.replace(title, "").replace(`"`, "'")}</svg>",
-  ]
-}
-
-test "any picture is replaced under its own name, and kept under any other, even in a drawing"
-    with Fs, Disk, FileInfo, FileControl = FakeDisk.new() {
-  set_time_limit(120s)
-  samples = sample_pictures()
-  named = each(samples)
-  file: Path = "club/{named.name}"
-  io.make_folders("club")
-  for card in samples.filter(card => card.name != named.name) {
-    for mine in made_from(card, named) {
-      io.save(file, mine)
-      expect folder.save("club", samples[..2]) fails NameTaken { name: named.name }
-      expect io.read_text(file) == mine and io.list_names("club") == [named.name]
-    }
-  }
-
-  io.save(file, named.svg)
-  folder.save("club", [])
-  expect io.list_names("club").is_empty()
-}
-
-test "a refusal leaves the old riddle in place" with scenarios {
-  with_tool(() => {
-    expect run_command("-o club --seed 1").exit_code == 0
-    before = saved("plan.svg")
-    expect run_command("-o club -w 1").exit_code == 1
-    expect saved("plan.svg") == before
-  })
-}
-
-test "two runs at once don't mix their cards" with scenarios {
-  with_tool(() => check_concurrent("-o club -c 3 -n 1 --seed 1", "-o club -c 4 -n 0 --seed 2"))
 }
 
 test "checking ignores --hints" with scenarios {
