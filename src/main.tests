@@ -1,6 +1,7 @@
 // These tests run the real main on a simulated machine.
 import crc
 import server/scenarios { CommandResult, read_file, run_command, write_file }
+import ./command/summaries { Cases, expect_made }
 import ./helpers { every_puzzle }
 
 pub fn with_tool(scene: fn()) { scenarios.run(main, autostart: false, scene) }
@@ -149,14 +150,14 @@ test "a printed card says how to get its own answer back" with scenarios {
 }
 
 // Returns the pictures in a folder, by name. No plan gives more than 78 cases.
-pub fn pictures_in(place: Str) -> Map<Text, Text> {
+pub fn pictures_in(club: Str) -> Map<Text, Text> {
   var names: List<Text> = [folder.plan_name, folder.plan_answer_name], found = Map<Text, Text>()
   for number in 1..=78 {
     names.extend([folder.case_name(number), folder.case_answer_name(number)])
   }
 
   for name in names {
-    if read_file("{place}/{name}") is some(picture) { found[name] = picture }
+    if read_file("{club}/{name}") is some(picture) { found[name] = picture }
   }
 
   found
@@ -222,59 +223,20 @@ test "whatever was typed, every picture has the summary's last line, which makes
   })
 }
 
-// Runs the command, which must print `summary` and put its last line on every picture.
-pub fn expect_made(place: Str, options: Str, summary: Str) {
-  expect run_command("--out {place} {options}") == CommandResult { stdout: summary }
-  last_line = summary.lines().last() else panic("a summary has lines")
-  made = pictures_in(place)
-  expect made.size == 2 + 2 * summary.count("  case-")
-  expect made.all((_, picture) => picture.count(">{last_line}<") == 1)
-}
-
 test "the line has all five options, and tells eight cases from the default six" with scenarios {
   with_tool(() => {
     expect_made(
       "cards",
-      "--seed 5 --cases 8",
-      """
-          These 12 coins look alike, but exactly one is false. It is a little heavier or lighter than a true coin, and nobody knows which.
-          Make a plan that always finds the false coin, and tells whether it is heavy or light, in at most 3 weighings.
-
-          Saved in cards, with seed 5:
-            plan.svg     Make a plan
-            case-01.svg  Round up the suspects
-            case-02.svg  Round up the suspects
-            case-03.svg  Round up the suspects
-            case-04.svg  Name the coin
-            case-05.svg  Name the coin
-            case-06.svg  Name the coin
-            case-07.svg  Finish the job
-            case-08.svg  Finish the job
-          Each card's answer is beside it, in NAME-answer.svg.
-          Make again with: --coins 12 --fault unknown --weighings 3 --cases 8 --seed 5
-
-          """,
+      typed: "--seed 5 --cases 8",
+      line: "--coins 12 --fault unknown --weighings 3 --cases 8 --seed 5",
+      Cases { round_up: 3, name: 3, finish: 2 },
     )
 
     expect_made(
       "cards",
-      "--seed 5",
-      """
-          These 12 coins look alike, but exactly one is false. It is a little heavier or lighter than a true coin, and nobody knows which.
-          Make a plan that always finds the false coin, and tells whether it is heavy or light, in at most 3 weighings.
-
-          Saved in cards, with seed 5:
-            plan.svg     Make a plan
-            case-01.svg  Round up the suspects
-            case-02.svg  Round up the suspects
-            case-03.svg  Name the coin
-            case-04.svg  Name the coin
-            case-05.svg  Finish the job
-            case-06.svg  Finish the job
-          Each card's answer is beside it, in NAME-answer.svg.
-          Make again with: --coins 12 --fault unknown --weighings 3 --cases 6 --seed 5
-
-          """,
+      typed: "--seed 5",
+      line: "--coins 12 --fault unknown --weighings 3 --cases 6 --seed 5",
+      Cases { round_up: 2, name: 2, finish: 2 },
     )
   })
 }
@@ -283,43 +245,16 @@ test "when the cases run out, the line gives the number that were made" with sce
   with_tool(() => {
     expect_made(
       "five",
-      "-c 5 -f heavy --seed 0",
-      """
-          These 5 coins look alike, but exactly one is false. It is a little heavier than a true coin.
-          Make a plan that always finds the false coin in at most 2 weighings.
-
-          Saved in five, with seed 0:
-            plan.svg     Make a plan
-            case-01.svg  Round up the suspects
-            case-02.svg  Round up the suspects
-            case-03.svg  Name the coin
-            case-04.svg  Finish the job
-            case-05.svg  Finish the job
-          Each card's answer is beside it, in NAME-answer.svg.
-          The plan ran out of detective cases after 5.
-          Make again with: --coins 5 --fault heavy --weighings 2 --cases 5 --seed 0
-
-          """,
+      typed: "-c 5 -f heavy --seed 0",
+      line: "--coins 5 --fault heavy --weighings 2 --cases 5 --seed 0",
+      Cases { round_up: 2, name: 1, finish: 2, has_run_out: true },
     )
 
     expect_made(
       "again",
-      "--coins 5 --fault heavy --weighings 2 --cases 5 --seed 0",
-      """
-          These 5 coins look alike, but exactly one is false. It is a little heavier than a true coin.
-          Make a plan that always finds the false coin in at most 2 weighings.
-
-          Saved in again, with seed 0:
-            plan.svg     Make a plan
-            case-01.svg  Round up the suspects
-            case-02.svg  Round up the suspects
-            case-03.svg  Name the coin
-            case-04.svg  Finish the job
-            case-05.svg  Finish the job
-          Each card's answer is beside it, in NAME-answer.svg.
-          Make again with: --coins 5 --fault heavy --weighings 2 --cases 5 --seed 0
-
-          """,
+      typed: "--coins 5 --fault heavy --weighings 2 --cases 5 --seed 0",
+      line: "--coins 5 --fault heavy --weighings 2 --cases 5 --seed 0",
+      Cases { round_up: 2, name: 1, finish: 2 },
     )
 
     expect pictures_in("again") == pictures_in("five")
@@ -331,20 +266,9 @@ test "the line has the good coin, the weighings that are allowed and a negative 
   with_tool(() => {
     expect_made(
       "four",
-      "--seed -7 -n 3 -w 5 -g -c 4",
-      """
-          These 4 coins look alike, but exactly one is false. It is a little heavier or lighter than a true coin, and nobody knows which. You also have coin G, which is known to be good.
-          Make a plan that always finds the false coin, and tells whether it is heavy or light, in at most 5 weighings.
-
-          Saved in four, with seed -7:
-            plan.svg     Make a plan
-            case-01.svg  Round up the suspects
-            case-02.svg  Name the coin
-            case-03.svg  Finish the job
-          Each card's answer is beside it, in NAME-answer.svg.
-          Make again with: --coins 4 --fault unknown --good-coin --weighings 5 --cases 3 --seed -7
-
-          """,
+      typed: "--seed -7 -n 3 -w 5 -g -c 4",
+      line: "--coins 4 --fault unknown --good-coin --weighings 5 --cases 3 --seed -7",
+      Cases { round_up: 1, name: 1, finish: 1 },
     )
   })
 }
@@ -353,18 +277,9 @@ test "one coin's line has no weighings and no cases, and its seed has no commas"
   with_tool(() => {
     expect_made(
       "one",
-      "-c 1 -f heavy -g --seed -9223372036854775807",
-      """
-          Coin 1 is false. It is a little heavier than a true coin. You also have coin G, which is known to be good.
-          Make a plan that always finds the false coin in at most 0 weighings.
-
-          Saved in one, with seed -9223372036854775807:
-            plan.svg     Make a plan
-          Each card's answer is beside it, in NAME-answer.svg.
-          The plan ran out of detective cases after 0.
-          Make again with: --coins 1 --fault heavy --good-coin --weighings 0 --cases 0 --seed -9223372036854775807
-
-          """,
+      typed: "-c 1 -f heavy -g --seed -9223372036854775807",
+      line: "--coins 1 --fault heavy --good-coin --weighings 0 --cases 0 --seed -9223372036854775807",
+      Cases { has_run_out: true },
     )
   })
 }
@@ -386,23 +301,9 @@ test "with --hints, a case shows the suspects that its first weighing leaves" wi
   with_tool(() => {
     expect_made(
       "cards",
-      "--seed 1 --hints",
-      """
-          These 12 coins look alike, but exactly one is false. It is a little heavier or lighter than a true coin, and nobody knows which.
-          Make a plan that always finds the false coin, and tells whether it is heavy or light, in at most 3 weighings.
-
-          Saved in cards, with seed 1:
-            plan.svg     Make a plan
-            case-01.svg  Round up the suspects
-            case-02.svg  Round up the suspects
-            case-03.svg  Name the coin
-            case-04.svg  Name the coin
-            case-05.svg  Finish the job
-            case-06.svg  Finish the job
-          Each card's answer is beside it, in NAME-answer.svg.
-          Make again with: --coins 12 --fault unknown --weighings 3 --cases 6 --seed 1 --hints
-
-          """,
+      typed: "--seed 1 --hints",
+      line: "--coins 12 --fault unknown --weighings 3 --cases 6 --seed 1 --hints",
+      Cases { round_up: 2, name: 2, finish: 2 },
     )
 
     expect hinted("cards/case-01.svg")
@@ -412,23 +313,9 @@ test "with --hints, a case shows the suspects that its first weighing leaves" wi
 
     expect_made(
       "cards",
-      "--seed 1",
-      """
-          These 12 coins look alike, but exactly one is false. It is a little heavier or lighter than a true coin, and nobody knows which.
-          Make a plan that always finds the false coin, and tells whether it is heavy or light, in at most 3 weighings.
-
-          Saved in cards, with seed 1:
-            plan.svg     Make a plan
-            case-01.svg  Round up the suspects
-            case-02.svg  Round up the suspects
-            case-03.svg  Name the coin
-            case-04.svg  Name the coin
-            case-05.svg  Finish the job
-            case-06.svg  Finish the job
-          Each card's answer is beside it, in NAME-answer.svg.
-          Make again with: --coins 12 --fault unknown --weighings 3 --cases 6 --seed 1
-
-          """,
+      typed: "--seed 1",
+      line: "--coins 12 --fault unknown --weighings 3 --cases 6 --seed 1",
+      Cases { round_up: 2, name: 2, finish: 2 },
     )
 
     expect hinted("cards/case-02.svg") == ["left pan sinks"]
@@ -439,38 +326,18 @@ test "with a known fault, a hint has one line" with scenarios {
   with_tool(() => {
     expect_made(
       "nine",
-      "--hints -c 9 -f light -n 1 --seed 1",
-      """
-          These 9 coins look alike, but exactly one is false. It is a little lighter than a true coin.
-          Make a plan that always finds the false coin in at most 2 weighings.
-
-          Saved in nine, with seed 1:
-            plan.svg     Make a plan
-            case-01.svg  Name the coin
-          Each card's answer is beside it, in NAME-answer.svg.
-          Make again with: --coins 9 --fault light --weighings 2 --cases 1 --seed 1 --hints
-
-          """,
+      typed: "--hints -c 9 -f light -n 1 --seed 1",
+      line: "--coins 9 --fault light --weighings 2 --cases 1 --seed 1 --hints",
+      Cases { name: 1 },
     )
 
     expect hinted("nine/case-01.svg") == ["pans are level", "may be light: 7–9"]
 
     expect_made(
       "again",
-      "--coins 12 --fault heavy --good-coin --weighings 4 --cases 3 --seed 2 --hints",
-      """
-          These 12 coins look alike, but exactly one is false. It is a little heavier than a true coin. You also have coin G, which is known to be good.
-          Make a plan that always finds the false coin in at most 4 weighings.
-
-          Saved in again, with seed 2:
-            plan.svg     Make a plan
-            case-01.svg  Round up the suspects
-            case-02.svg  Name the coin
-            case-03.svg  Finish the job
-          Each card's answer is beside it, in NAME-answer.svg.
-          Make again with: --coins 12 --fault heavy --good-coin --weighings 4 --cases 3 --seed 2 --hints
-
-          """,
+      typed: "--coins 12 --fault heavy --good-coin --weighings 4 --cases 3 --seed 2 --hints",
+      line: "--coins 12 --fault heavy --good-coin --weighings 4 --cases 3 --seed 2 --hints",
+      Cases { round_up: 1, name: 1, finish: 1 },
     )
 
     expect hinted("again/case-03.svg") == ["pans are level", "may be heavy: 9–12"]
@@ -481,17 +348,9 @@ test "the line ends with --hints even if there are no cases" with scenarios {
   with_tool(() => {
     expect_made(
       "plain",
-      "-c 5 --hints -n 0 --seed 3",
-      """
-          These 5 coins look alike, but exactly one is false. It is a little heavier or lighter than a true coin, and nobody knows which.
-          Make a plan that always finds the false coin, and tells whether it is heavy or light, in at most 3 weighings.
-
-          Saved in plain, with seed 3:
-            plan.svg     Make a plan
-          Each card's answer is beside it, in NAME-answer.svg.
-          Make again with: --coins 5 --fault unknown --weighings 3 --cases 0 --seed 3 --hints
-
-          """,
+      typed: "-c 5 --hints -n 0 --seed 3",
+      line: "--coins 5 --fault unknown --weighings 3 --cases 0 --seed 3 --hints",
+      Cases {},
     )
   })
 }

@@ -1,7 +1,8 @@
 // What a run replaces in its folder, and what it keeps. folder.tests tries saving by itself.
 import server/scenarios { CommandResult, check_concurrent, read_file, run_command, write_file }
 import ../helpers { earlier_pictures }
-import ../main { expect_made, pictures_in, saved, seed_on, with_tool }
+import ../main { pictures_in, saved, seed_on, with_tool }
+import ./summaries { Cases, expect_made }
 
 fn name_taken(name: Str) -> CommandResult {
   CommandResult {
@@ -37,18 +38,9 @@ test "my-card.svg is left as it was" with scenarios {
     write_file("club/my-card.svg", mine)
     expect_made(
       "club",
-      "-c 3 -f light -n 1 --seed 1",
-      """
-        These 3 coins look alike, but exactly one is false. It is a little lighter than a true coin.
-        Make a plan that always finds the false coin in at most 1 weighing.
-
-        Saved in club, with seed 1:
-          plan.svg     Make a plan
-          case-01.svg  Name the coin
-        Each card's answer is beside it, in NAME-answer.svg.
-        Make again with: --coins 3 --fault light --weighings 1 --cases 1 --seed 1
-
-        """,
+      typed: "-c 3 -f light -n 1 --seed 1",
+      line: "--coins 3 --fault light --weighings 1 --cases 1 --seed 1",
+      Cases { name: 1 },
     )
     expect saved("my-card.svg") == mine
   })
