@@ -1,6 +1,7 @@
 import file_details
 import system { FakeDisk }
 import ./card_set { CardSet }
+import ./file_names { case_answer_name, case_name, plan_answer_name, plan_name }
 import ./helpers { earlier_pictures }
 import ./pictures
 import ./puzzle { Puzzle }

@@ -1,6 +1,7 @@
 // Helpers for the tests in command/, which run the real main on a simulated machine. There's a file
 // there for each of the command's jobs.
 import server/scenarios { CommandResult, read_file, run_command, write_file }
+import ./file_names { case_answer_name, case_name, plan_answer_name, plan_name }
 
 pub fn with_tool(scene: fn()) { scenarios.run(main, autostart: false, scene) }
 
@@ -30,10 +31,8 @@ pub fn seed_on(card: Str) -> Text {
 
 // Returns the pictures in a folder, by name. No plan gives more than 78 cases.
 pub fn pictures_in(club: Str) -> Map<Text, Text> {
-  var names: List<Text> = [folder.plan_name, folder.plan_answer_name], found = Map<Text, Text>()
-  for number in 1..=78 {
-    names.extend([folder.case_name(number), folder.case_answer_name(number)])
-  }
+  var names: List<Text> = [plan_name, plan_answer_name], found = Map<Text, Text>()
+  for number in 1..=78 { names.extend([case_name(number), case_answer_name(number)]) }
 
   for name in names {
     if read_file("{club}/{name}") is some(picture) { found[name] = picture }

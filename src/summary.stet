@@ -2,7 +2,7 @@
 // run the command.
 import ./card_set { CardSet }
 import ./deal { CaseCount }
-import ./folder
+import ./file_names { case_name, plan_name }
 import ./wording
 
 pub fn text(set: CardSet, cases_wanted: CaseCount, folder_name: Str) -> Text {
@@ -11,12 +11,12 @@ pub fn text(set: CardSet, cases_wanted: CaseCount, folder_name: Str) -> Text {
     {wording.plan_question(set.riddle)}
 
     Saved in {folder_name}, with seed {set.riddle.seed}:
-      {folder.plan_name}     Make a plan
+      {plan_name}     Make a plan
 
     """
 
   for index, case in set.cases {
-    lines.add("  {folder.case_name(index + 1)}  {wording.case_title(case.task)}\n")
+    lines.add("  {case_name(index + 1)}  {wording.case_title(case.task)}\n")
   }
 
   lines.add("Each card's answer is beside it, in NAME-answer.svg.\n")
