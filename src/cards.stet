@@ -4,6 +4,7 @@ import ./balance { Outcome, Weighing }
 import ./card_set { CardSet }
 import ./detective { Case }
 import ./drawing
+import ./imprint
 import ./puzzle { Suspect }
 import ./svg { Point, Style }
 import ./wording
@@ -22,7 +23,7 @@ const slot_width = 256
 
 pub fn plan_card(set: CardSet) -> Text {
   riddle = set.riddle
-  card(set, "Make a plan", question_color, [
+  card(set, imprint.plan_heading, question_color, [
     drawing.coin_row(riddle.puzzle.coins_at_hand(), Point { x: middle, y: 204 }, none, scale: 1.6),
     drawing.scales(Weighing {}, :level, Point { x: middle, y: 366 }, none, scale: 1.9),
     headline(wording.plan_question(riddle), y: 424),
@@ -50,8 +51,7 @@ pub fn case_card(set: CardSet, number: Int) -> Text {
     slots.push(slot(Weighing {}, :level, none, "your choice", []))
   }
 
-  title = "Case {number} of {set.cases.size}: {wording.case_title(case.task)}"
-  card(set, title, question_color, [
+  card(set, imprint.case_heading(set, number, case.task), question_color, [
     side_by_side(slots),
     headline(wording.case_question(case), y: 396),
     remark(wording.case_advice(case.task), y: 470),
@@ -81,7 +81,7 @@ pub fn answer_card(set: CardSet, number: Int) -> Text {
     slots.push(slot(last, :level, remaining, "one way to finish", []))
   }
 
-  card(set, "Answer to case {number} of {set.cases.size}", answer_color, [
+  card(set, imprint.answer_heading(set, number), answer_color, [
     side_by_side(slots),
     headline(wording.case_answer(case.task), y: 414),
     remark(wording.case_reason(case), y: 444),
@@ -120,12 +120,12 @@ fn side_by_side(slots: [Html]) -> Html {
   var parts = List<Html>()
   for index, picture in slots {
     x = middle + (2 * index + 1 - slots.size) * slot_width / 2
-    heading = svg.text(
+    label = svg.text(
       "Weighing {index + 1}",
       Point { x: 0, y: -133 },
       Style { size: 15, color: svg.faint, anchor: :middle },
     )
-    parts.push(svg.group("slot", Point { x, y: 314 }, [heading, picture]))
+    parts.push(svg.group("slot", Point { x, y: 314 }, [label, picture]))
   }
 
   Html.join(parts)
@@ -140,7 +140,8 @@ fn remark(words: Str, y: Int) -> Html {
 }
 
 // Every card states the whole puzzle, so that it can be handed out alone, and how to make it again.
-fn card(set: CardSet, title: Str, color: Str, body: [Html]) -> Text {
+// A later run only replaces a card that has its imprint and a coin: see imprint.stet.
+fn card(set: CardSet, heading: Str, color: Str, body: [Html]) -> Text {
   frame: Html = """
     <rect x="16" y="16" width="{width - 32}" height="{height - 32}" rx="14" fill="none" stroke="{color}" stroke-width="3"/>
     <path d="M16 84 V30 q0 -14 14 -14 H{width - 30} q14 0 14 14 V84 Z" fill="{color}"/>
@@ -149,29 +150,17 @@ fn card(set: CardSet, title: Str, color: Str, body: [Html]) -> Text {
 
   var parts: List<Html> = [
     frame,
-    svg.text(
-      title,
-      Point { x: margin, y: 61 },
-      Style { size: 28, color: svg.paper, is_bold: true },
-    ),
-    svg.text(
-      "Find the False Coin",
-      Point { x: width - margin, y: 59 },
-      Style { size: 17, color: svg.paper, anchor: :end },
-    ),
+    imprint.heading(heading, Point { x: margin, y: 61 }, svg.paper),
+    imprint.game_name(Point { x: width - margin, y: 59 }, size: 17, svg.paper),
     svg.paragraph(
       wording.setting(set.riddle.puzzle),
       Point { x: margin, y: 118 },
       text_width,
       Style { size: 17 },
     ),
-    svg.text(
-      wording.make_again(set),
-      Point { x: width - 32, y: height - 27 },
-      Style { size: 11, color: svg.faint, anchor: :end },
-    ),
+    imprint.small_print(set, Point { x: width - 32, y: height - 27 }),
   ]
 
   parts.extend(body)
-  svg.document(title, width, height, parts)
+  svg.document(heading, width, height, parts)
 }

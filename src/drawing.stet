@@ -1,6 +1,7 @@
 // Pictures of coins and of the balance.
 import markup
 import ./balance { Outcome, Place, Weighing }
+import ./imprint
 import ./puzzle { Coin, Suspect, good_coin }
 import ./search { Standing, standing }
 import ./svg { Point, Style }
@@ -38,7 +39,9 @@ pub fn coin(number: Coin, center: Point, suspects: [Suspect]?, scale: F64 = 1.0)
     Point { x: 0, y: 5 },
     Style { size: 14, is_bold: true, anchor: :middle },
   )
-  svg.group("coin", center, [face, label], scale)
+
+  // Saving looks for this group, to tell our pictures from other files.
+  svg.group(imprint.coin_role, center, [face, label], scale)
 }
 
 pub fn coin_label(number: Coin) -> Text {

@@ -1,4 +1,5 @@
-// The few SVG building blocks that every picture uses.
+// The few SVG building blocks that every picture uses. Saving depends on how a title, a group and a
+// font's size are spelled here, since imprint.stet reads them back.
 import markup
 
 pub const ink = "#2b2a33"

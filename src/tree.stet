@@ -3,6 +3,7 @@ import markup
 import ./balance { Outcome, Weighing }
 import ./card_set { CardSet }
 import ./drawing
+import ./imprint
 import ./plan { Plan }
 import ./puzzle { Puzzle, Suspect }
 import ./search { Standing }
@@ -11,7 +12,9 @@ import ./wording
 
 const margin = 40
 const header_height = 168
-const least_width = 880  // This leaves room for the title and the small print around a small tree.
+
+// This leaves room for the heading and the small print around a small tree.
+const least_width = 880
 
 // A weighing's box is a little shorter than the three leaves that may follow it.
 const leaf_height = 58
@@ -30,21 +33,18 @@ const fit_to_paper: Html = """
 // A drawn part of the tree. A branch joins it on its left edge, `joint` below its top.
 data Subtree { picture: Html, height: Int, joint: Int }
 
+// A later run only replaces a tree that has its imprint and a coin: see imprint.stet.
 pub fn picture(set: CardSet) -> Text {
   riddle = set.riddle
   depth = riddle.plan.depth()
   root = subtree(riddle.plan, riddle.puzzle, riddle.puzzle.suspects(), number: 1)
   width = max(least_width, 2 * margin + depth * (box_width + branch_length) + leaf_width)
   height = header_height + root.height + margin
-  title = "Answer: a plan with {wording.weighings(depth)}"
-  svg.document(title, width, height, [
+  heading = imprint.tree_heading(depth)
+  svg.document(heading, width, height, [
     fit_to_paper,
-    svg.text(title, Point { x: margin, y: 58 }, Style { size: 28, is_bold: true }),
-    svg.text(
-      "Find the False Coin",
-      Point { x: width - margin, y: 56 },
-      Style { size: 15, color: svg.faint, anchor: :end },
-    ),
+    imprint.heading(heading, Point { x: margin, y: 58 }, svg.ink),
+    imprint.game_name(Point { x: width - margin, y: 56 }, size: 15, svg.faint),
     svg.paragraph(
       wording.setting(riddle.puzzle),
       Point { x: margin, y: 90 },
@@ -53,11 +53,7 @@ pub fn picture(set: CardSet) -> Text {
     ),
     legend(riddle.puzzle, Point { x: margin, y: 144 }),
     svg.group("tree", Point { x: margin, y: header_height }, [root.picture]),
-    svg.text(
-      wording.make_again(set),
-      Point { x: width - margin, y: height - 16 },
-      Style { size: 11, color: svg.faint, anchor: :end },
-    ),
+    imprint.small_print(set, Point { x: width - margin, y: height - 16 }),
   ])
 }
 
