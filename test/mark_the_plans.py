@@ -1,29 +1,22 @@
 #!/usr/bin/env python3
 """Has the built program mark random plans, and compares each report with one from the rules' words."""
-import os
 import random
-import subprocess
 from collections import Counter
 from functools import cache
 from itertools import count, product
 from pathlib import Path
 
-from page import children, descendants, lines, load, position
+from club import OUTCOMES, every_puzzle, narrow, read_weighing, weigh
+from page import descendants, load
+from program import run
 
 rng = random.Random(1)
 seen = Counter()
 FORMS = ["Right:", "Not right:", "wrong:", "over the limit", "mistake: L", "mistake: E", "mistake: R", "; takes 3"]
 
 
-def weigh(pans, suspect):
-    false_coin, weight = suspect
-    false_grams = 11 if weight == "heavy" else 9
-    left, right = (sum(false_grams if coin == false_coin else 10 for coin in pan) for pan in pans)
-    return "L" if left > right else "R" if left < right else "E"
-
-
 def split(suspects, pans):
-    return {result: [suspect for suspect in suspects if weigh(pans, suspect) == result] for result in "LER"}
+    return {result: narrow(suspects, pans, result) for result in OUTCOMES}
 
 
 @cache
@@ -107,7 +100,7 @@ class Plan:
         ends = {suspect: self.follow(suspect) for suspect in self.suspects}
         reached = {end[:size] for end in ends.values() for size in range(len(end) + 1)}
         report = ""
-        for place in sorted(reached, key=lambda each: ["LER".index(result) for result in each]):
+        for place in sorted(reached, key=lambda each: [OUTCOMES.index(result) for result in each]):
             here = [suspect for suspect, end in ends.items() if end.startswith(place)]
             report += f"{place or 'start'}: {self.describe(place, here)}\n"
         sharing = Counter(ends.values())
@@ -117,10 +110,6 @@ class Plan:
         )
         code, verdict = (0, "Right") if found == len(ends) else (4, "Not right")
         return code, f"{report}{verdict}: {found} of {len(ends)} found in time.\n"
-
-
-def run(*options):
-    return subprocess.run([os.environ["PROGRAM"], *map(str, options)], capture_output=True, text=True)
 
 
 def check(plan, *options):
@@ -134,17 +123,12 @@ def check(plan, *options):
 def suspects_on(card, suspects):
     """Returns those that fit the balances that are drawn on a question card."""
     for balance in descendants(card, "balance"):
-        left, right = sorted(children(balance, "pan"), key=position)
-        drop = position(left).y - position(right).y
-        suspects = split(suspects, (lines(left), lines(right)))["L" if drop > 0 else "R" if drop < 0 else "E"]
+        suspects = narrow(suspects, *read_weighing(balance))
     return suspects
 
 
-def check_puzzle(size, fault, has_good_coin):
-    numbers = [str(coin) for coin in range(1, size + 1)]
-    coins = numbers + ["G"] * has_good_coin
-    suspects = list(product(numbers, ["heavy", "light"] if fault == "unknown" else [fault]))
-    options = ["--coins", size, "--fault", fault] + ["--good-coin"] * has_good_coin
+def check_puzzle(puzzle):
+    coins, suspects, options = puzzle.at_hand, puzzle.suspects, puzzle.options
     made = run("--out", "club", "--seed", rng.randrange(1000), *options)
     if made.returncode == 1:
         refused = run("--check", "missing.txt", *options)
@@ -187,8 +171,8 @@ def check_nothing_changes():
     assert files() == before
 
 
-for choices in product(range(1, 13), ["heavy", "light", "unknown"], [False, True]):
-    check_puzzle(*choices)
+for each_puzzle in every_puzzle():
+    check_puzzle(each_puzzle)
 assert all(seen[form] >= 10 for form in [*FORMS, "card"]), seen
 
 check_deep_plan(5_000)

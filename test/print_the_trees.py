@@ -1,19 +1,19 @@
 #!/usr/bin/env python3
 """Prints the built program's trees with Chromium, and checks that each is whole, on one page."""
 import os
-import subprocess
 import sys
-from itertools import product
 from pathlib import Path
 
+from club import every_puzzle
 from page import lines, load
 from printer import CHROMIUM, PAPER_INCHES, open_printer
+from program import make
 
-LONGEST_LINE = f"--weighings {2 ** 63 - 1} --seed {-2 ** 63} --hints"
+LONGEST_LINE = ["--weighings", 2 ** 63 - 1, "--seed", -2 ** 63, "--hints"]
 
 
-def check_tree(printer, options):
-    subprocess.run([os.environ["PROGRAM"], "--out", "club", *options.split()], capture_output=True, check=True)
+def check_tree(printer, *options):
+    make("club", *options)
     tree = Path("club/plan-answer.svg")
     for paper in PAPER_INCHES:
         printout = printer.print(tree, paper)
@@ -29,8 +29,8 @@ if not CHROMIUM:
     sys.exit()
 
 with open_printer() as chromium:
-    check_tree(chromium, "--seed 1")
-    check_tree(chromium, "--seed 1 --coins 4")
-    for coins, fault, good_coin in product(range(1, 13), ["heavy", "light", "unknown"], ["", "--good-coin"]):
-        if coins >= 3 or good_coin or fault != "unknown":
-            check_tree(chromium, f"--coins {coins} --fault {fault} {good_coin} {LONGEST_LINE}")
+    check_tree(chromium, "--seed", 1)
+    check_tree(chromium, "--seed", 1, "--coins", 4)
+    for puzzle in every_puzzle():
+        if puzzle.has_plan:
+            check_tree(chromium, *puzzle.options, *LONGEST_LINE)

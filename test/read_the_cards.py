@@ -4,15 +4,15 @@
 It goes only by what's drawn: the coins on each pan, which pan is lower, where the lines lead, the
 colors and the words.
 """
-import os
 import re
-import subprocess
 from itertools import combinations, product
 from pathlib import Path
 
+from club import LEFT, LEVEL, OUTCOMES, RIGHT, Puzzle, drawn_pans, every_puzzle, narrow, read_weighing, weigh
 from page import SVG, Area, area, children, corners, descendants, lines, load, position, shapes
+from program import make, run
 
-LEFT, LEVEL, RIGHT = "left pan sinks", "pans are level", "right pan sinks"
+CAPTIONS = {LEFT: "left pan sinks", LEVEL: "pans are level", RIGHT: "right pan sinks"}
 LIST, NAME, FINISH = "Round up the suspects", "Name the coin", "Finish the job"
 EMPTY_BALANCE = ([], []), LEVEL
 GOOD = "known to be good"
@@ -24,59 +24,43 @@ FAULTS = {
 }
 
 
-class Puzzle:
-    def __init__(self, coins, fault, has_good_coin):
-        numbers = [str(coin) for coin in range(1, coins + 1)]
-        self.is_unknown = fault == "unknown"
-        self.suspects = set(product(numbers, ["heavy", "light"] if self.is_unknown else [fault]))
-        self.at_hand = numbers + ["G"] * has_good_coin
-        self.options = ["--coins", str(coins), "--fault", fault] + ["--good-coin"] * has_good_coin
-        self.has_plan = coins >= 3 or has_good_coin or not self.is_unknown
+def setting(puzzle):
+    return " ".join([
+        "Coin 1 is false." if puzzle.coins == 1 else f"These {puzzle.coins} coins look alike, but exactly one is false.",
+        FAULTS[puzzle.fault],
+        *["You also have coin G, which is known to be good."] * puzzle.has_good_coin,
+    ])
 
-        self.goal = "the false coin" + ", and tells whether it is heavy or light," * self.is_unknown
-        self.setting = " ".join([
-            "Coin 1 is false." if coins == 1 else f"These {coins} coins look alike, but exactly one is false.",
-            FAULTS[fault],
-            *["You also have coin G, which is known to be good."] * has_good_coin,
-        ])
 
-    def question(self, allowed):
-        return f"Make a plan that always finds {self.goal} in at most {weighings(allowed)}."
+def goal(puzzle):
+    return "the false coin" + ", and tells whether it is heavy or light," * puzzle.is_unknown
 
-    def small_print(self, allowed, cases, seed):
-        return f"Make again with: {' '.join(self.options)} --weighings {allowed} --cases {cases} --seed {seed}"
+
+def plan_question(puzzle, allowed):
+    return f"Make a plan that always finds {goal(puzzle)} in at most {weighings(allowed)}."
+
+
+def make_again_line(puzzle, allowed, cases, seed):
+    return f"Make again with: {' '.join(puzzle.options)} --weighings {allowed} --cases {cases} --seed {seed}"
 
 
 def read_balance(parent, at_hand):
-    """Returns the coins on the two pans, and the tilt that's drawn."""
+    """Checks how the one balance in `parent` is loaded and drawn, and returns its pans and its tilt."""
     [balance] = descendants(parent, "balance")
-    left, right = sorted(children(balance, "pan"), key=position)
-    pans = lines(left), lines(right)
+    pans, tilt = read_weighing(balance)
     weighed = pans[0] + pans[1]
     assert len(pans[0]) == len(pans[1]), pans
     assert len(set(weighed)) == len(weighed) and set(weighed) <= set(at_hand), pans
 
     # The pans stand on the ends of the beam, and each coin is above the pan that it's counted on.
+    left, right = drawn_pans(balance)
     [beam] = [path for path in balance.findall(SVG + "path") if path.get("stroke")]
     assert corners(beam) == [position(left), position(right)]
     for pan in left, right:
         for coin in children(pan, "coin"):
             assert abs(position(coin).x - position(pan).x) < abs(position(balance).x - position(pan).x)
             assert position(coin).y < position(pan).y
-
-    drop = position(left).y - position(right).y
-    return pans, LEFT if drop > 0 else RIGHT if drop < 0 else LEVEL
-
-
-def weigh(pans, suspect):
-    false_coin, weight = suspect
-    false_grams = 11 if weight == "heavy" else 9
-    left, right = (sum(false_grams if coin == false_coin else 10 for coin in pan) for pan in pans)
-    return LEFT if left > right else RIGHT if left < right else LEVEL
-
-
-def narrow(suspects, pans, outcome):
-    return {suspect for suspect in suspects if weigh(pans, suspect) == outcome}
+    return pans, tilt
 
 
 def captions(parent):
@@ -87,8 +71,8 @@ def captions(parent):
 
 
 def read_suspects(coin_list, weight):
-    runs = [run.split("–") for run in coin_list.split(", ")]
-    return {(str(coin), weight) for run in runs for coin in range(int(run[0]), int(run[-1]) + 1)}
+    spans = [span.split("–") for span in coin_list.split(", ")]
+    return {(str(coin), weight) for span in spans for coin in range(int(span[0]), int(span[-1]) + 1)}
 
 
 def read_notes(notes):
@@ -161,7 +145,7 @@ def weighings(count):
 
 def check_words(picture, puzzle, small_print, title, sentences):
     """The picture states the puzzle and its small print, and nothing else but the title and these sentences."""
-    header = [title, "Find the False Coin", puzzle.setting, small_print]
+    header = [title, "Find the False Coin", setting(puzzle), small_print]
     assert picture.find(SVG + "title").text == title
     assert prose(picture) == header + sentences, prose(picture)
 
@@ -208,7 +192,7 @@ class Tree:
         self.nodes = {node: area(node) for role in ("weighing", "leaf") for node in descendants(picture, role)}
         paths = [branch.find(SVG + "path") for branch in descendants(picture, "branch")]
         self.lines = [corners(path) for path in paths]
-        self.labels = [text for text in shapes(picture, "text") if text.text in (LEFT, LEVEL, RIGHT)]
+        self.labels = [text for text in shapes(picture, "text") if text.text in CAPTIONS.values()]
         self.legend = read_legend(picture)
         self.root = min(self.nodes, key=lambda node: self.nodes[node].left)
 
@@ -251,11 +235,11 @@ def check_subtree(tree, node, suspects, puzzle, number):
     heading, count, *notes = captions(node)
     assert pans[0] and tilt == LEVEL and heading == f"Weighing {number}"
     assert count == counted(len(suspects), "possibility", "possibilities"), count
-    assert read_notes(notes) == suspects
-    assert [label for label, _ in branches] == [LEFT, LEVEL, RIGHT]
+    assert read_notes(notes) == set(suspects)
+    assert [label for label, _ in branches] == [CAPTIONS[outcome] for outcome in OUTCOMES]
     return 1 + max(
-        check_subtree(tree, end, narrow(suspects, pans, label), puzzle, number + 1)
-        for label, end in branches
+        check_subtree(tree, end, narrow(suspects, pans, outcome), puzzle, number + 1)
+        for outcome, (_, end) in zip(OUTCOMES, branches)
     )
 
 
@@ -272,7 +256,7 @@ def check_plan_answer(answer, puzzle, small_print, needed):
 def check_plan_card(card, puzzle, small_print, allowed):
     check_coins_look_alike(card)
     check_words(card, puzzle, small_print, "Make a plan", [
-        puzzle.question(allowed),
+        plan_question(puzzle, allowed),
         "Put the same number of coins on each pan. You may choose each weighing after seeing the last "
         "one, so say what you would do if the left pan sinks, if the pans stay level, and if the right "
         "pan sinks.",
@@ -303,12 +287,12 @@ def check_case(card, answer, puzzle, small_print, number, count, legend):
         assert pans[0] and read_balance(explained, puzzle.at_hand) == (pans, tilt)
         check_colors(explained, suspects, legend)  # The coins on the pans show what was known before.
         suspects = narrow(suspects, pans, tilt)
-        assert captions(slot)[1:] == [tilt] == captions(explained)[1:2]
-        assert read_notes(captions(explained)[2:]) == suspects
+        assert captions(slot)[1:] == [CAPTIONS[tilt]] == captions(explained)[1:2]
+        assert read_notes(captions(explained)[2:]) == set(suspects)
 
     check_colors(children(answer, "row")[0], suspects, legend)
     assert slots and (len(suspects) == 1 if kind == NAME else len(suspects) > 1)
-    hint = "Cross out the coins that you can clear."
+    advice = "Cross out the coins that you can clear."
     if kind == NAME:
         question = "Which coin is false, and is it heavy or light?" if puzzle.is_unknown else "Which coin is false?"
         [(coin, weight)] = suspects
@@ -318,19 +302,19 @@ def check_case(card, answer, puzzle, small_print, number, count, legend):
         question += " For each one, say whether it could be heavy, light or either." * puzzle.is_unknown
         listed = prose(answer)[-2]
         sentences = [re.fullmatch(r"Coins? ([\d, –]+) may be (\w+)\.", each) for each in re.split(r"(?<=\.) ", listed)]
-        assert set().union(*(read_suspects(*each.groups()) for each in sentences)) == suspects
+        assert set().union(*(read_suspects(*each.groups()) for each in sentences)) == set(suspects)
         solution = [
             listed,
             f"That leaves {len(suspects)} of the {len(puzzle.suspects)} possibilities. The grey coins are cleared.",
         ]
     else:
         assert kind == FINISH, kind
-        question = f"Choose one more weighing that finds {puzzle.goal} whatever the balance shows."
-        hint += " Then put the same number of coins on each pan."
+        question = f"Choose one more weighing that finds {goal(puzzle)} whatever the balance shows."
+        advice += " Then put the same number of coins on each pan."
         check_colors(last, suspects, legend)
         solution = finishing_words(last, suspects, puzzle)
 
-    check_words(card, puzzle, small_print, f"Case {number} of {count}: {kind}", [question, hint])
+    check_words(card, puzzle, small_print, f"Case {number} of {count}: {kind}", [question, advice])
     check_words(answer, puzzle, small_print, f"Answer to case {number} of {count}", solution)
     return kind
 
@@ -341,8 +325,8 @@ def finishing_words(slot, suspects, puzzle):
     assert tilt == LEVEL and captions(slot)[1:] == ["one way to finish"]
     assert len({weigh(pans, suspect) for suspect in suspects}) == len(suspects)
     endings = [
-        f"If the {outcome}, coin {coin} is {weight}."
-        for outcome in (LEFT, LEVEL, RIGHT) for coin, weight in narrow(suspects, pans, outcome)
+        f"If the {CAPTIONS[outcome]}, coin {coin} is {weight}."
+        for outcome in OUTCOMES for coin, weight in narrow(suspects, pans, outcome)
     ]
     return [
         f"Weigh {', '.join(pans[0])} against {', '.join(pans[1])}.",
@@ -350,10 +334,8 @@ def finishing_words(slot, suspects, puzzle):
     ]
 
 
-def run_program(folder, puzzle, seed, *more):
-    options = [*f"--out {folder} --seed {seed}".split(), *puzzle.options, *map(str, more)]
-    print(*options)
-    return subprocess.run([os.environ["PROGRAM"], *options], capture_output=True, text=True)
+def run_puzzle(folder, puzzle, seed, *more):
+    return run("--out", folder, "--seed", seed, *puzzle.options, *more)
 
 
 def contents(folder):
@@ -364,7 +346,7 @@ def check_made_again(folder, picture):
     """Typing what a picture says makes the whole set again, in another folder."""
     [options] = [words.removeprefix("Make again with: ") for words in lines(picture) if "Make again" in words]
     again = Path("again")
-    subprocess.run([os.environ["PROGRAM"], "--out", again, *options.split()], capture_output=True, check=True)
+    make(again, *options.split())
     assert contents(again) == contents(folder), options
 
 
@@ -372,20 +354,20 @@ def check_allowances(folder, puzzle, seed, needed):
     """Runs again, over the riddle in `folder`, with too few weighings and then with enough."""
     before = contents(folder)
     for allowed in range(needed):
-        run = run_program(folder, puzzle, seed, "--weighings", allowed)
-        assert (run.returncode, run.stdout, contents(folder)) == (1, "", before)
+        result = run_puzzle(folder, puzzle, seed, "--weighings", allowed)
+        assert (result.returncode, result.stdout, contents(folder)) == (1, "", before)
         count = len(puzzle.suspects)
         reason = (
             f"that gives at most {counted(3 ** allowed, 'outcome', 'outcomes')} for {count} possibilities"
             if 3 ** allowed < count else f"no first weighing splits the {count} possibilities evenly enough"
         )
-        assert run.stderr == f"false-coin: {weighings(allowed)} can't be enough: {reason}. It takes {needed}.\n"
+        assert result.stderr == f"false-coin: {weighings(allowed)} can't be enough: {reason}. It takes {needed}.\n"
 
     for allowed in needed, needed + 1, 2 ** 63 - 1:
-        run = run_program(folder, puzzle, seed, "--weighings", allowed, "--cases", 0)
-        assert run.returncode == 0 and puzzle.question(allowed) in run.stdout.splitlines()
-        small_print = puzzle.small_print(allowed, 0, seed)
-        assert run.stdout.splitlines()[-1] == small_print
+        result = run_puzzle(folder, puzzle, seed, "--weighings", allowed, "--cases", 0)
+        assert result.returncode == 0 and plan_question(puzzle, allowed) in result.stdout.splitlines()
+        small_print = make_again_line(puzzle, allowed, 0, seed)
+        assert result.stdout.splitlines()[-1] == small_print
         card, answer = load(folder / "plan.svg"), load(folder / "plan-answer.svg")
         check_plan_card(card, puzzle, small_print, allowed)
         check_layout(card)
@@ -404,12 +386,12 @@ def check_hint(card, answer, puzzle):
     first, *later = read_slots(card)
     pans, tilt = read_balance(first, puzzle.at_hand)
     _, caption, *hint = captions(first)
-    assert caption == tilt and all(len(captions(slot)) == 2 for slot in later)
+    assert caption == CAPTIONS[tilt] and all(len(captions(slot)) == 2 for slot in later)
     if not later:  # The card asks what its only weighing leaves, so a hint would answer it.
         assert not hint, hint
         return hint
 
-    assert read_notes(hint) == narrow(puzzle.suspects, pans, tilt), hint
+    assert read_notes(hint) == set(narrow(puzzle.suspects, pans, tilt)), hint
     assert hint == captions(read_slots(answer)[0])[2:]
 
     # It's centered below the caption, inside the frame, and has the card's width there to itself.
@@ -426,9 +408,9 @@ def check_hint(card, answer, puzzle):
 def check_hints(plain_folder, plain_summary, puzzle, seed):
     """Makes the set in `plain_folder` with --hints, which adds the hints and that option, and no more."""
     folder = Path("hinted")
-    run = run_program(folder, puzzle, seed, "--cases", 99, "--hints")
+    result = run_puzzle(folder, puzzle, seed, "--cases", 99, "--hints")
     summary = plain_summary.replace(str(plain_folder), str(folder)).removesuffix("\n") + " --hints\n"
-    assert (run.returncode, run.stdout, run.stderr) == (0, summary, ""), run
+    assert (result.returncode, result.stdout, result.stderr) == (0, summary, ""), result
 
     plain, hinted = contents(plain_folder), contents(folder)
     assert set(hinted) == set(plain)
@@ -445,11 +427,11 @@ def check_hints(plain_folder, plain_summary, puzzle, seed):
 
 def check_puzzle(puzzle, seed):
     folder = Path(f"club-{seed}")
-    run = run_program(folder, puzzle, seed, "--cases", 99)
+    result = run_puzzle(folder, puzzle, seed, "--cases", 99)
     if not puzzle.has_plan:
-        assert (run.returncode, run.stdout, folder.exists()) == (1, "", False)
+        assert (result.returncode, result.stdout, folder.exists()) == (1, "", False)
         return
-    assert (run.returncode, run.stderr) == (0, ""), run.stderr
+    assert (result.returncode, result.stderr) == (0, ""), result.stderr
 
     pictures = {file.stem: load(file) for file in folder.iterdir()}
     for name, picture in pictures.items():
@@ -461,7 +443,7 @@ def check_puzzle(puzzle, seed):
     legend = read_legend(pictures["plan-answer"])
     needed = check_tree(pictures["plan-answer"], puzzle)
     count = (len(pictures) - 2) // 2
-    small_print = puzzle.small_print(needed, count, seed)
+    small_print = make_again_line(puzzle, needed, count, seed)
     check_made_again(folder, pictures["plan"])
     check_plan_answer(pictures.pop("plan-answer"), puzzle, small_print, needed)
     check_plan_card(pictures.pop("plan"), puzzle, small_print, needed)
@@ -472,9 +454,9 @@ def check_puzzle(puzzle, seed):
         kinds.append(check_case(card, answer, puzzle, small_print, number, count, legend))
     assert bool(kinds) == (len(puzzle.suspects) > 1)
 
-    assert run.stdout.splitlines() == [
-        puzzle.setting,
-        puzzle.question(needed),
+    assert result.stdout.splitlines() == [
+        setting(puzzle),
+        plan_question(puzzle, needed),
         "",
         f"Saved in {folder}, with seed {seed}:",
         "  plan.svg     Make a plan",
@@ -482,25 +464,24 @@ def check_puzzle(puzzle, seed):
         "Each card's answer is beside it, in NAME-answer.svg.",
         f"The plan ran out of detective cases after {len(kinds)}.",
         small_print,
-    ], run.stdout
+    ], result.stdout
 
-    check_hints(folder, run.stdout, puzzle, seed)
+    check_hints(folder, result.stdout, puzzle, seed)
     check_allowances(folder, puzzle, seed, needed)
 
 
 def check_longest_line(puzzle, *more):
     folder, longest = Path("longest"), 2 ** 63 - 1
-    run = run_program(folder, puzzle, -2 ** 63, "--weighings", longest, "--cases", longest, *more)
-    assert run.returncode == 0, run.stderr
+    result = run_puzzle(folder, puzzle, -2 ** 63, "--weighings", longest, "--cases", longest, *more)
+    assert result.returncode == 0, result.stderr
     for file in folder.iterdir():
         check_layout(load(file))
     check_made_again(folder, load(folder / "case-01.svg"))
 
 
-every_puzzle = product(range(1, 13), FAULTS, [False, True])
-for seed, choices in enumerate(every_puzzle):
-    check_puzzle(Puzzle(*choices), seed)
-    check_puzzle(Puzzle(*choices), -2 ** 63 + seed)  # No seed takes more room on a card than these.
+for index, each_puzzle in enumerate(every_puzzle()):
+    check_puzzle(each_puzzle, index)
+    check_puzzle(each_puzzle, -2 ** 63 + index)  # No seed takes more room on a card than these.
 
 for coins in 1, 12:
     check_longest_line(Puzzle(coins, "unknown", True))
