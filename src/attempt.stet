@@ -1,16 +1,16 @@
 // A member's own plan, and the file that it's written in. It may be unfinished or wrong.
 import io
 import unicode
-import ./balance { Outcome, Place, Weighing, is_legal }
+import ./balance { Outcome, Position, Weighing, is_legal }
 import ./drawing { coin_label }
 import ./puzzle { Coin, Puzzle, Suspect, Weight, good_coin }
 
 // A place in a plan is known by the results so far. At the start there are none.
-pub type Results = List<Outcome>
+pub type Place = List<Outcome>
 
 pub type Step = weigh(Weighing) | name(Suspect)
 
-pub data Attempt { steps: Map<Results, Step> }
+pub data Attempt { steps: Map<Place, Step> }
 
 pub data BadLine { number: Int, problem: Problem }
 
@@ -22,7 +22,7 @@ pub type Problem =
   | empty_pan
   | unequal_pans
   | place_repeated
-  | follows_no_weighing(previous: Results)
+  | follows_no_weighing(previous: Place)
 
 // A step only weighs legally, or names a coin that the club has.
 pub spec fn is_fair(step: Step, puzzle: Puzzle) -> Bool {
@@ -46,7 +46,7 @@ pub fn Attempt.parse(text: Str, puzzle: Puzzle) -> Attempt {
     every _, step in result.steps { is_fair(step, puzzle) }
   }
 
-  var steps = Map<Results, Step>(), line_of = Map<Results, Int>(), bad_lines = List<BadLine>()
+  var steps = Map<Place, Step>(), line_of = Map<Place, Int>(), bad_lines = List<BadLine>()
   for index, written in with_line_feeds(text).lines() {
     line = unicode.trim(written).lower_ascii()
     if line.is_empty() or line.starts_with("#") { continue }
@@ -86,7 +86,7 @@ fn with_line_feeds(text: Str) -> Text {
   plain
 }
 
-fn parse_place(label: Str) -> Results? {
+fn parse_place(label: Str) -> Place? {
   if label.is_empty() { return none }
   var place = List<Outcome>()
   if label == "start" { return place }
@@ -117,12 +117,12 @@ fn parse_weighing(left: [Str], right: [Str], puzzle: Puzzle) -> Weighing {
   weighing
 }
 
-fn load_pan(edit weighing: Weighing, pan: Place, words: [Str], puzzle: Puzzle) {
+fn load_pan(edit weighing: Weighing, pan: Position, words: [Str], puzzle: Puzzle) {
   if words.is_empty() { fail Problem.empty_pan }
   for word in words {
     coin = parse_coin(word, puzzle)
-    if weighing.places[coin] != :aside { fail Problem.coin_twice(coin) }
-    weighing.places[coin] = pan
+    if weighing.positions[coin] != :aside { fail Problem.coin_twice(coin) }
+    weighing.positions[coin] = pan
   }
 }
 

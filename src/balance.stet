@@ -1,43 +1,46 @@
 // The two-pan balance: what may go on it, and what it shows.
 import ./puzzle { Coin, Puzzle, Suspect, good_coin, max_coins }
 
-pub type Place = left | right | aside
+// Where a coin lies during a weighing.
+pub type Position = left | right | aside
 
-// Each coin has one place, so no coin can be weighed twice at once.
-pub data Weighing { places: [Place; max_coins + 1] = [:aside; max_coins + 1] }
+// Each coin has one position, so no coin can be weighed twice at once.
+pub data Weighing { positions: [Position; max_coins + 1] = [:aside; max_coins + 1] }
 
 pub type Outcome = left_sinks | level | right_sinks
 
-// Returns the coins that are in `place`, with the good coin last.
-pub fn Weighing.coins_on(self, place: Place) -> List<Coin> {
-  claim every coin: Coin { result.has(coin) == (@places[coin] == place) }
-  claim result.size == @places.count_of(place)
+// Returns the coins that lie in `position`, with the good coin last.
+pub fn Weighing.coins_on(self, position: Position) -> List<Coin> {
+  claim every coin: Coin { result.has(coin) == (@positions[coin] == position) }
+  claim result.size == @positions.count_of(position)
 
   var coins = List<Coin>()
   for coin in 1..max_coins + 1 {
     invariant every other: Coin {
-      coins.has(other) == (1 <= other < coin and @places[other] == place)
+      coins.has(other) == (1 <= other < coin and @positions[other] == position)
     }
 
-    invariant coins.size == @places[1..coin].count_of(place)
+    invariant coins.size == @positions[1..coin].count_of(position)
 
-    if @places[coin] == place { coins.push(coin) }
+    if @positions[coin] == position { coins.push(coin) }
   }
 
-  if @places[good_coin] == place { coins.push(good_coin) }
+  if @positions[good_coin] == position { coins.push(good_coin) }
   coins
 }
 
-pub fn Weighing.count_on(self, place: Place) -> Size { @places.count(each => each == place) }
+pub fn Weighing.count_on(self, position: Position) -> Size {
+  @positions.count(each => each == position)
+}
 
 // The rule for a weighing: the pans hold equally many coins, and the club has each of them.
 pub spec fn is_legal(weighing: Weighing, puzzle: Puzzle) -> Bool {
   opaque
 
-  weighing.places.count_of(:left) == weighing.places.count_of(:right)
-    and weighing.places.has(:left)
-    and (puzzle.has_good_coin or weighing.places[good_coin] == :aside)
-    and every coin in puzzle.coins + 1..max_coins + 1 { weighing.places[coin] == :aside }
+  weighing.positions.count_of(:left) == weighing.positions.count_of(:right)
+    and weighing.positions.has(:left)
+    and (puzzle.has_good_coin or weighing.positions[good_coin] == :aside)
+    and every coin in puzzle.coins + 1..max_coins + 1 { weighing.positions[coin] == :aside }
 }
 
 pub fn Weighing.suits(self, puzzle: Puzzle) -> Bool {
@@ -45,13 +48,13 @@ pub fn Weighing.suits(self, puzzle: Puzzle) -> Bool {
 
   @count_on(:left) == @count_on(:right)
     and @count_on(:left) > 0
-    and (puzzle.has_good_coin or @places[good_coin] == :aside)
-    and @places[puzzle.coins + 1..].all(place => place == :aside)
+    and (puzzle.has_good_coin or @positions[good_coin] == :aside)
+    and @positions[puzzle.coins + 1..].all(position => position == :aside)
 }
 
 // Returns what the balance shows if `culprit` is the truth, and the pans hold equally many coins.
 pub fn Weighing.outcome(self, culprit: Suspect) -> Outcome {
-  match (@places[culprit.coin], culprit.weight) {
+  match (@positions[culprit.coin], culprit.weight) {
     (:left, :heavy) | (:right, :light) => :left_sinks
     (:left, :light) | (:right, :heavy) => :right_sinks
     (:aside, _) => :level
@@ -68,9 +71,10 @@ pub fn Weighing.narrow(self, suspects: [Suspect], outcome: Outcome) -> List<Susp
 }
 
 // The weight on a pan, if a true coin weighs 10 g and the false one is off by `error` grams.
-spec fn grams_on(weighing: Weighing, pan: Place, culprit: Suspect, error: Int) -> Int {
+spec fn grams_on(weighing: Weighing, pan: Position, culprit: Suspect, error: Int) -> Int {
   excess = if culprit.weight == :heavy { error } else { -error }
-  10 * weighing.places.count_of(pan) + if weighing.places[culprit.coin] == pan { excess } else { 0 }
+  10 * weighing.positions.count_of(pan)
+    + if weighing.positions[culprit.coin] == pan { excess } else { 0 }
 }
 
 // On a legal weighing, `outcome` agrees with a real balance, where the heavier pan sinks.
@@ -87,7 +91,12 @@ pub proof fn heavier_pan_sinks(weighing: Weighing, puzzle: Puzzle, culprit: Susp
 pub proof fn few_coins_on_pans(weighing: Weighing, puzzle: Puzzle) {
   require is_legal(weighing, puzzle), puzzle.coins <= 4, not puzzle.has_good_coin
 
-  spec places = [weighing.places[1], weighing.places[2], weighing.places[3], weighing.places[4]]
-  claim places.count_of(:left) == places.count_of(:right) and places.has(:left)
-  claim every coin in puzzle.coins + 1..5 { weighing.places[coin] == :aside }
+  spec positions = [
+    weighing.positions[1],
+    weighing.positions[2],
+    weighing.positions[3],
+    weighing.positions[4],
+  ]
+  claim positions.count_of(:left) == positions.count_of(:right) and positions.has(:left)
+  claim every coin in puzzle.coins + 1..5 { weighing.positions[coin] == :aside }
 }

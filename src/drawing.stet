@@ -1,6 +1,6 @@
 // Pictures of coins and of the balance.
 import markup
-import ./balance { Outcome, Place, Weighing }
+import ./balance { Outcome, Weighing }
 import ./imprint
 import ./puzzle { Coin, Suspect, good_coin }
 import ./search { Standing, standing }

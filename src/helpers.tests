@@ -4,8 +4,8 @@ import ./puzzle { Coin, Fault, Puzzle, Suspect }
 
 pub fn weighing_of(left: [Coin], right: [Coin]) -> Weighing {
   var weighing = Weighing {}
-  for coin in left { weighing.places[coin] = :left }
-  for coin in right { weighing.places[coin] = :right }
+  for coin in left { weighing.positions[coin] = :left }
+  for coin in right { weighing.positions[coin] = :right }
   weighing
 }
 

@@ -1,5 +1,5 @@
 // Marks a member's plan, by following every possibility through it.
-import ./attempt { Attempt, Results }
+import ./attempt { Attempt, Place }
 import ./balance { Outcome, Weighing }
 import ./puzzle { Puzzle, Suspect }
 import ./riddle { WeighingCount }
@@ -13,7 +13,7 @@ pub data Job { puzzle: Puzzle, suspects: List<Suspect>, allowed: WeighingCount }
 // There's a mark for each place that's reached, before those under its L, its E and its R.
 pub data Marking { marks: List<Mark>, found_in_time: Size, possibilities: Size }
 
-pub data Mark { place: Results, finding: Finding }
+pub data Mark { place: Place, finding: Finding }
 
 pub type Finding =
   | splits(Weighing, counts: List<Size>, flaw: Flaw?)
@@ -24,7 +24,7 @@ pub type Finding =
 pub type Flaw = over_the_limit | mistake(Outcome, takes: Int, left: Int)
 
 // A place, the suspects that reach it, and the fewest weighings that would tell them apart.
-data Branch { place: Results, suspects: List<Suspect>, takes: Int }
+data Branch { place: Place, suspects: List<Suspect>, takes: Int }
 
 pub fn Marking.is_right(self) -> Bool { @found_in_time == @possibilities }
 

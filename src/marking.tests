@@ -12,7 +12,7 @@ fn marked(puzzle: Puzzle, allowed: WeighingCount, text: Str) -> Text {
   report.text(mark_plan(Attempt.parse(text, puzzle), job))
 }
 
-fn copy_steps(plan: Plan, place: Results, edit steps: Map<Results, Step>) {
+fn copy_steps(plan: Plan, place: Place, edit steps: Map<Place, Step>) {
   if plan is :found(culprit) { steps[place] = :name(culprit) }
   if plan is :weigh(weighing, ..) { steps[place] = :weigh(weighing) }
   for (outcome, rest) in plan.branches() { copy_steps(rest, place + [outcome], edit steps) }

@@ -1,6 +1,6 @@
 // The report on a member's plan. It's for the leader, so it may hold answers.
 import ./attempt { letter, place_label }
-import ./balance { Place, Weighing }
+import ./balance { Position, Weighing }
 import ./drawing { coin_label }
 import ./marking { Finding, Flaw, Marking }
 import ./puzzle { Suspect }
@@ -40,7 +40,7 @@ fn remark(flaw: Flaw?) -> Text {
   }
 }
 
-fn pan(weighing: Weighing, side: Place) -> Text {
+fn pan(weighing: Weighing, side: Position) -> Text {
   weighing.coins_on(side).map(coin => coin_label(coin)).join(" ")
 }
 

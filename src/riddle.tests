@@ -8,8 +8,8 @@ fn every_weighing(puzzle: Puzzle) -> List<Weighing> {
   for coin in (if puzzle.has_good_coin { 0 } else { 1 })..=puzzle.coins {
     for load in copy loads {
       var on_left = load, on_right = load
-      on_left.places[coin] = :left
-      on_right.places[coin] = :right
+      on_left.positions[coin] = :left
+      on_right.positions[coin] = :right
       loads.extend([on_left, on_right])
     }
   }

@@ -102,8 +102,8 @@ fn ways_to_add(weighing: Weighing, alike: [Coin]) -> List<Weighing> {
   for used in 0..=alike.size {
     for on_left in 0..=used {
       var way = weighing
-      for coin in alike[..on_left] { way.places[coin] = :left }
-      for coin in alike[on_left..used] { way.places[coin] = :right }
+      for coin in alike[..on_left] { way.positions[coin] = :left }
+      for coin in alike[on_left..used] { way.positions[coin] = :right }
       ways.push(way)
     }
   }

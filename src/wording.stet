@@ -1,5 +1,5 @@
 // The sentences that the club reads.
-import ./balance { Outcome, Place, Weighing }
+import ./balance { Outcome, Position, Weighing }
 import ./card_set { CardSet }
 import ./detective { Case, Task }
 import ./drawing { coin_label }
@@ -96,7 +96,7 @@ pub fn case_reason(case: Case) -> Text {
   }
 }
 
-fn pan_list(weighing: Weighing, pan: Place) -> Text {
+fn pan_list(weighing: Weighing, pan: Position) -> Text {
   weighing.coins_on(pan).map(coin => coin_label(coin)).join(", ")
 }
 
