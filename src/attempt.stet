@@ -2,8 +2,7 @@
 import io
 import unicode
 import ./balance { Outcome, Position, Weighing, is_legal }
-import ./drawing { coin_label }
-import ./puzzle { Coin, Puzzle, Suspect, Weight, good_coin }
+import ./puzzle { Coin, Puzzle, Suspect, Weight, coin_label, good_coin }
 
 // A place in a plan is known by the results so far. At the start there are none.
 pub type Place = List<Outcome>

@@ -2,8 +2,7 @@
 import markup
 import ./balance { Outcome, Weighing }
 import ./imprint
-import ./puzzle { Coin, Suspect, good_coin }
-import ./search { Standing, standing }
+import ./puzzle { Coin, Standing, Suspect, coin_label, good_coin, standing }
 import ./svg { Point, Style }
 
 const coin_radius = 14
@@ -42,10 +41,6 @@ pub fn coin(number: Coin, center: Point, suspects: [Suspect]?, scale: F64 = 1.0)
 
   // Saving looks for this group, to tell our pictures from other files.
   svg.group(imprint.coin_role, center, [face, label], scale)
-}
-
-pub fn coin_label(number: Coin) -> Text {
-  if number == good_coin { "G" } else { "{number}" }
 }
 
 // Draws the coins side by side, centered on `center`.

@@ -8,6 +8,10 @@ pub type CoinCount = Int where 1 <= it <= max_coins
 pub type Coin = Int where 0 <= it <= max_coins
 pub const good_coin: Coin = 0
 
+pub fn coin_label(number: Coin) -> Text {
+  if number == good_coin { "G" } else { "{number}" }
+}
+
 // What the club is told about the false coin.
 pub type Fault = heavy | light | unknown
 
@@ -15,6 +19,20 @@ pub type Weight = heavy | light
 
 // One possibility, such as "coin 3 is the false one, and it's light".
 pub data Suspect { coin: Coin, weight: Weight }
+
+// What's known about one coin so far.
+pub type Standing = heavy_or_light | maybe_heavy | maybe_light | cleared
+
+pub fn standing(coin: Coin, suspects: [Suspect]) -> Standing {
+  may_be_heavy = suspects.has(Suspect { coin, weight: :heavy })
+  may_be_light = suspects.has(Suspect { coin, weight: :light })
+  match (may_be_heavy, may_be_light) {
+    (true, true) => :heavy_or_light
+    (true, false) => :maybe_heavy
+    (false, true) => :maybe_light
+    (false, false) => :cleared
+  }
+}
 
 pub data Puzzle { coins: CoinCount, fault: Fault, has_good_coin: Bool = false }
 

@@ -1,9 +1,8 @@
 // The report on a member's plan. It's for the leader, so it may hold answers.
 import ./attempt { letter, place_label }
 import ./balance { Position, Weighing }
-import ./drawing { coin_label }
 import ./marking { Finding, Flaw, Marking }
-import ./puzzle { Suspect }
+import ./puzzle { Suspect, coin_label }
 
 pub fn text(marking: Marking) -> Text {
   var lines = ""

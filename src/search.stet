@@ -2,7 +2,7 @@
 import random
 import ./balance { Outcome, Weighing, is_legal }
 import ./plan { Plan, longest_path, names, solves, weighs_legally }
-import ./puzzle { Coin, Puzzle, Suspect }
+import ./puzzle { Coin, Puzzle, Suspect, standing }
 
 // Returns a shortest plan, or none if no number of weighings is enough. The seed chooses among
 // plans that are equally good.
@@ -109,18 +109,4 @@ fn ways_to_add(weighing: Weighing, alike: [Coin]) -> List<Weighing> {
   }
 
   ways
-}
-
-// What's known about one coin so far.
-pub type Standing = heavy_or_light | maybe_heavy | maybe_light | cleared
-
-pub fn standing(coin: Coin, suspects: [Suspect]) -> Standing {
-  may_be_heavy = suspects.has(Suspect { coin, weight: :heavy })
-  may_be_light = suspects.has(Suspect { coin, weight: :light })
-  match (may_be_heavy, may_be_light) {
-    (true, true) => :heavy_or_light
-    (true, false) => :maybe_heavy
-    (false, true) => :maybe_light
-    (false, false) => :cleared
-  }
 }

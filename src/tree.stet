@@ -5,8 +5,7 @@ import ./card_set { CardSet }
 import ./drawing
 import ./imprint
 import ./plan { Plan }
-import ./puzzle { Puzzle, Suspect }
-import ./search { Standing }
+import ./puzzle { Puzzle, Standing, Suspect }
 import ./svg { Point, Style }
 import ./wording
 

@@ -2,10 +2,8 @@
 import ./balance { Outcome, Position, Weighing }
 import ./card_set { CardSet }
 import ./detective { Case, Task }
-import ./drawing { coin_label }
-import ./puzzle { Coin, Puzzle, Suspect, Weight }
+import ./puzzle { Coin, Puzzle, Standing, Suspect, Weight, coin_label }
 import ./riddle { Riddle }
-import ./search { Standing }
 
 // Says all that the club knows before the first weighing.
 pub fn setting(puzzle: Puzzle) -> Text {
