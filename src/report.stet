@@ -1,8 +1,8 @@
 // The report on a member's plan. It's for the leader, so it may hold answers.
 import ./attempt { letter, place_label }
-import ./balance { Position, Weighing }
 import ./marking { Finding, Flaw, Marking }
 import ./puzzle { Suspect, coin_label }
+import ./wording { pan_list, truth }
 
 pub fn text(marking: Marking) -> Text {
   var lines = ""
@@ -18,7 +18,7 @@ pub fn text(marking: Marking) -> Text {
 fn describe(finding: Finding) -> Text {
   match finding {
     :splits(weighing, counts, flaw) => {
-      pans = "{pan(weighing, :left)} v {pan(weighing, :right)}"
+      pans = "{pan_list(weighing, :left, " ")} v {pan_list(weighing, :right, " ")}"
       shares = counts.map(count => "{count}").join("/")
       "{pans} splits {counts.sum()} into {shares}{remark(flaw)}"
     }
@@ -39,10 +39,4 @@ fn remark(flaw: Flaw?) -> Text {
   }
 }
 
-fn pan(weighing: Weighing, side: Position) -> Text {
-  weighing.coins_on(side).map(coin => coin_label(coin)).join(" ")
-}
-
 fn label(suspect: Suspect) -> Text { "{coin_label(suspect.coin)} {suspect.weight.name}" }
-
-fn truth(culprit: Suspect) -> Text { "coin {culprit.coin} is {culprit.weight.name}" }

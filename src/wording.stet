@@ -1,4 +1,4 @@
-// The sentences that the club reads.
+// The sentences that the club reads, and the phrases that the leader's report shares with them.
 import ./balance { Outcome, Position, Weighing }
 import ./card_set { CardSet }
 import ./detective { Case, Task }
@@ -75,7 +75,8 @@ pub fn case_answer(task: Task) -> Text {
       sentences.join(" ")
     }
     :name_coin(culprit) => "{verdict(culprit)}."
-    :choose_last_weighing(last) => "Weigh {pan_list(last, :left)} against {pan_list(last, :right)}."
+    :choose_last_weighing(last) =>
+      "Weigh {pan_list(last, :left, ", ")} against {pan_list(last, :right, ", ")}."
   }
 }
 
@@ -86,16 +87,15 @@ pub fn case_reason(case: Case) -> Text {
     :choose_last_weighing(last) => {
       suspects =
         case.suspects_after(case.clues.size).sorted_by(suspect => Int(last.outcome(suspect)))
-      endings = suspects.map(
-        suspect => "If the {outcome(last.outcome(suspect))}, coin {suspect.coin} is {suspect.weight.name}."
-      )
+      endings =
+        suspects.map(suspect => "If the {outcome(last.outcome(suspect))}, {truth(suspect)}.")
       "{endings.join(" ")} Any other weighing that tells these apart is right too."
     }
   }
 }
 
-fn pan_list(weighing: Weighing, pan: Position) -> Text {
-  weighing.coins_on(pan).map(coin => coin_label(coin)).join(", ")
+pub fn pan_list(weighing: Weighing, pan: Position, separator: Str) -> Text {
+  weighing.coins_on(pan).map(coin => coin_label(coin)).join(separator)
 }
 
 fn and_its_weight(puzzle: Puzzle) -> Str {
@@ -106,7 +106,13 @@ pub fn weighings(count: Int) -> Text { count.with_noun("weighing", "weighings") 
 
 pub fn possibilities(count: Int) -> Text { count.with_noun("possibility", "possibilities") }
 
-pub fn verdict(culprit: Suspect) -> Text { "Coin {culprit.coin} is {culprit.weight.name}" }
+pub fn truth(culprit: Suspect) -> Text { "coin {culprit.coin} is {culprit.weight.name}" }
+
+// Says the truth with a capital, to stand by itself.
+pub fn verdict(culprit: Suspect) -> Text {
+  words = truth(culprit)
+  "{words[..1].upper_ascii()}{words[1..]}"
+}
 
 pub table outcome(shown: Outcome) -> Str {
   :left_sinks  => "left pan sinks"
