@@ -23,6 +23,14 @@ pub type Problem =
   | place_repeated
   | follows_no_weighing(previous: Place)
 
+// A file whose lines have been read, but not yet checked for what they follow. Each line is either
+// under its place, or is unplaced because its place can't be read or was already given.
+data Draft { placed: Map<Place, Line> = Map(), unplaced: List<BadLine> = [] }
+
+data Line { number: Int, reading: Reading }
+
+type Reading = step(Step) | bad_step(Problem)
+
 // A step only weighs legally, or names a coin that the club has.
 pub spec fn is_fair(step: Step, puzzle: Puzzle) -> Bool {
   match step {
@@ -45,35 +53,76 @@ pub fn Attempt.parse(text: Str, puzzle: Puzzle) -> Attempt {
     every _, step in result.steps { is_fair(step, puzzle) }
   }
 
-  var steps = Map<Place, Step>(), line_of = Map<Place, Int>(), bad_lines = List<BadLine>()
-  for index, written in with_line_feeds(text).lines() {
-    line = unicode.trim(written).lower_ascii()
-    if line.is_empty() or line.starts_with("#") { continue }
-    {
-      (label, some(step)) = line.cut(':') else fail Problem.not_a_place
-      place = parse_place(unicode.trim(label)) else fail Problem.not_a_place
-      if line_of.has(place) { fail Problem.place_repeated }
-      line_of[place] = index + 1
-      steps[place] = parse_step(unicode.words(step), puzzle)
-    } catch problem {
-      bad_lines.push(BadLine { number: index + 1, problem })
-    }
+  draft = Draft.of(text, puzzle)
+  if draft.first_bad_line() is some(bad) { fail bad }
+
+  var steps = Map<Place, Step>()
+  for place, line in take draft.placed {
+    :step(step) = line.reading else panic("a bad step is always blamed")
+    steps[place] = step
   }
 
-  // A line whose place can't be read may be the very weighing that another follows.
-  has_unread_place = bad_lines.any(bad => bad.problem == :not_a_place)
-  for place, number in line_of {
-    if has_unread_place or place.is_empty() { continue }
-    previous = place[..place.size - 1]
-
-    // If the previous place has a line but no step, that line is the one to mend.
-    if not line_of.has(previous) or steps.get(previous) is some(:name(_)) {
-      bad_lines.push(BadLine { number, problem: :follows_no_weighing(previous) })
-    }
-  }
-
-  if bad_lines.min_by(bad => bad.number) is some(first) { fail first }
   Attempt { steps }
+}
+
+// The rule for blame. Of the lines that have no place of their own, have a bad step, or follow no
+// weighing, the first in the file is reported.
+fn Draft.first_bad_line(self) -> BadLine? {
+  // A line whose place can't be read may be the very weighing that another follows.
+  has_unread_place = @unplaced.any(bad => bad.problem == :not_a_place)
+  stranded = if has_unread_place { [] } else { @lines_that_follow_no_weighing() }
+  (@unplaced.first_items(1) + @lines_with_bad_steps() + stranded).min_by(bad => bad.number)
+}
+
+fn Draft.lines_with_bad_steps(self) -> List<BadLine> {
+  @placed.filter_map((_, line) => {
+    :bad_step(problem) = line.reading else return none
+    BadLine { number: line.number, problem }
+  })
+}
+
+fn Draft.lines_that_follow_no_weighing(self) -> List<BadLine> {
+  @placed.filter_map((place, line) => {
+    if place.is_empty() or line.reading is :bad_step(_) { return none }
+    previous = place[..place.size - 1]
+    if @may_have_weighing_at(previous) { return none }
+    BadLine { number: line.number, problem: :follows_no_weighing(previous) }
+  })
+}
+
+// A bad step may have been meant as a weighing, and then its own line is the one to mend.
+fn Draft.may_have_weighing_at(self, place: [Outcome]) -> Bool {
+  @placed.get(place) is some(line) and line.reading is :step(:weigh(_)) | :bad_step(_)
+}
+
+fn Draft.of(text: Str, puzzle: Puzzle) -> Draft {
+  claim every _, line in result.placed {
+    if line.reading is :step(step) { is_fair(step, puzzle) }
+  }
+
+  var draft = Draft {}
+  for index, written in with_line_feeds(text).lower_ascii().lines() {
+    line = unicode.trim(written)
+    if line.is_empty() or line.starts_with("#") { continue }
+    number = index + 1
+    draft.add(number, line, puzzle) catch problem {
+      draft.unplaced.push(BadLine { number, problem })
+    }
+  }
+
+  draft
+}
+
+// Puts the line under its place, or fails if it has none of its own.
+fn Draft.add(edit self, number: Int, line: Str, puzzle: Puzzle) {
+  (label, some(step)) = line.cut(':') else fail Problem.not_a_place
+  place = parse_place(unicode.trim(label)) else fail Problem.not_a_place
+  if @placed.has(place) { fail Problem.place_repeated }
+  reading = Reading.step(parse_step(unicode.words(step), puzzle)) catch problem {
+    :bad_step(problem)
+  }
+
+  @placed[place] = Line { number, reading }
 }
 
 // CR LF comes before CR, since it's one end and not two.

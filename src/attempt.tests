@@ -74,6 +74,11 @@ test "the first bad line is reported, and a line isn't blamed for following a ba
   expect Attempt.parse("LL: 1 v 2\nL: 1 v 2", nine) fails BadLine { number: 2, .. }
 }
 
+test "a line with two problems is blamed for its place, then its step, then what it follows" {
+  expect complaint("start: 1 v 2\nstart: v") == "line 2: its place has already been given."
+  expect complaint("LL: v") == "line 1: a pan is empty."
+}
+
 type Slip = no_colon | no_place | misspelled_place | bad_step
 
 fn line_with(slip: Slip?, place: Str) -> Text {
