@@ -13,7 +13,9 @@ pub type CardSet {
 // The set has fewer than `cases_wanted` if the riddle's plan runs out of them.
 pub fn CardSet.new(take riddle: Riddle, cases_wanted: CaseCount, has_hints: Bool) -> CardSet {
   claim result.riddle == riddle and result.has_hints == has_hints
-  claim result.cases == choose_cases(riddle, cases_wanted)
+  claim any choose_cases(dealt_from, count) returned dealt {
+    dealt_from == riddle and count == cases_wanted and dealt == result.cases
+  }
 
   cases = choose_cases(riddle, cases_wanted)
   CardSet { riddle, cases, has_hints }
