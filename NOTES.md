@@ -26,7 +26,6 @@
 Neither SPEC.md nor README.md gives these.
 
 Riddles:
-- Exactly one coin is false. "No coin is false" is never a possibility.
 - A plan may leave the good coin unused.
 - If more weighings are allowed than are needed, the card gives the allowed number, and the tree
   is still a shortest plan.
@@ -50,7 +49,6 @@ Cases and hints:
 - The "Make again with" line always has `--coins`, `--fault`, `--weighings`, `--cases` and `--seed`,
   in that order, with `--good-coin` after the fault if there is one. It keeps `--hints` even if no
   card got a hint. Its numbers have no commas.
-- That line and each hint can be read whole, and touch nothing else.
 
 Saving:
 - A run that's cut short may leave some pictures missing. The earlier riddle isn't put back, and a
